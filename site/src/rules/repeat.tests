@@ -1,0 +1,29 @@
+import ./row { Cell, row_of }
+
+// Rows that each have one cell on.
+fn dots(count: Size, cell_in_row: fn(Int) -> Cell) -> List<Row> {
+  List.filled_by(count, at => row_of([cell_in_row(at)]))
+}
+
+test "a motif is found with its shortest period" {
+  expect find(dots(100, at => at % 5)) == Repeat { first: 0, end: 100, period: 5 }
+}
+
+test "a repeat has to cover 60 rows" {
+  expect find([]) is none
+  expect find(dots(59, _ => 0)) is none
+  expect find(dots(60, _ => 0)) == Repeat { first: 0, end: 60, period: 1 }
+}
+
+test "a motif that only slides sideways hasn't repeated until it has been round twice" {
+  expect find(dots(143, at => at % 72)) is none
+  expect find(dots(144, at => at % 72)) == Repeat { first: 0, end: 144, period: 72 }
+}
+
+test "one wrong cell breaks a repeat, and the longer side is named" {
+  var rows = dots(200, at => at % 3)
+  rows[70][71] = true
+  expect find(rows) == Repeat { first: 71, end: 200, period: 3 }
+  rows[135][71] = true
+  expect find(rows) == Repeat { first: 0, end: 70, period: 3 }
+}
