@@ -1,0 +1,42 @@
+// What a snail inherits besides its table. None of it affects which cells are on.
+import json { Json }
+import random { Rng }
+
+// The color of a cell that's on. Each is dark enough to show on any ground.
+pub table Pigment | rgb: u32 {
+  chestnut        | 0x7a3112
+  indigo          | 0x22357f
+  coral           | 0xc8402c
+  kelp            | 0x14614f
+  plum            | 0x67205f
+  ink             | 0x1f1d29
+}
+
+// The color of a cell that's off.
+pub table Ground | rgb: u32 {
+  cream          | 0xfbedd0
+  pearl          | 0xf2f3f5
+  apricot        | 0xffd9b0
+  foam           | 0xd8f2dd
+  rose           | 0xfddad8
+  gold           | 0xf6cf72
+}
+
+pub type Form = moon | turban | whelk | cone | coil
+
+pub data Looks is Json { pigment: Pigment, ground: Ground, form: Form }
+
+// Takes each trait from one parent or the other.
+pub fn mix(mother: Looks, father: Looks, edit rng: Rng) -> Looks {
+  claim result.pigment == mother.pigment or result.pigment == father.pigment
+  claim result.ground == mother.ground or result.ground == father.ground
+  claim result.form == mother.form or result.form == father.form
+
+  Looks {
+    pigment: if rng.chance(0.5) { mother.pigment } else { father.pigment },
+    ground: if rng.chance(0.5) { mother.ground } else { father.ground },
+    form: if rng.chance(0.5) { mother.form } else { father.form },
+  }
+}
+
+pub fn Looks.description(self) -> Text { "{@form.name} shell, {@pigment.name} on {@ground.name}" }

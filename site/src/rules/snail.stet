@@ -1,0 +1,74 @@
+// A snail is the egg that it came from, and the care that it has had since.
+import json { Json }
+import random { Rng }
+import ./diary { Age, Diary, Routine }
+import ./genome { Genome }
+import ./looks { Looks }
+import ./row { Cell, Rule, lip_cells, row_of }
+import ./shell { Shell }
+
+// A hatchling's first row has up to this many cells on. With few, each has room to spread.
+const most_speckles = 9
+
+const names: List<Text> = [
+  "Tamsin", "Barnaby", "Coralie", "Moss", "Damson", "Pip", "Winkle", "Nerita", "Olive", "Cowrie",
+  "Murex", "Tegula", "Dulse", "Skerry", "Marl", "Wrack", "Trivia", "Limpet", "Selkie", "Brine",
+  "Pebble", "Samphire", "Neap", "Ebb", "Mitra", "Harpa", "Fathom", "Shingle", "Eddy", "Lagoon",
+]
+
+pub data Parents { mother: Size, father: Size }
+
+// A wild snail's parents were never in the tank, though its genome still has their tables.
+pub data Egg {
+  genome: Genome,
+  looks: Looks,
+  speckles: List<Cell>,
+  parents: Parents? = none,
+  generation: Size = 0,
+}
+
+pub data Snail is Json { key id: Size, egg: Egg, diary: Diary }
+
+// A name follows from the id, so a parent can still be named after it has been released.
+pub fn name_of(id: Size) -> Text {
+  name = names[id % names.size]
+  if id < names.size { name } else { "{name} {id / names.size + 1}" }
+}
+
+pub fn Snail.name(self) -> Text { name_of(@id) }
+
+pub fn Snail.rule(self) -> Rule { @egg.genome.rule }
+
+pub fn Snail.is_wild(self) -> Bool { @egg.parents is none }
+
+pub fn Snail.is_grown(self) -> Bool { @diary.is_full() }
+
+pub fn Snail.shell(self) -> Shell {
+  claim result.rule == @egg.genome.rule and identical(result.diary, @diary)
+
+  Shell(row_of(@egg.speckles), @rule(), @diary)
+}
+
+// What the egg would print if it did nothing but graze.
+pub fn Egg.preview(self, days: Age) -> Shell {
+  var diary = Diary()
+  diary.follow(Routine {}, days)
+  Shell(row_of(@speckles), @genome.rule, diary)
+}
+
+pub fn lay_egg(mother: Snail, father: Snail, edit rng: Rng) -> Egg {
+  claim result.parents == Parents { mother: mother.id, father: father.id }
+  claim result.genome.mother == mother.egg.genome.rule
+  claim result.genome.father == father.egg.genome.rule
+
+  var speckles = List<Cell>()
+  for _ in 0..rng.between(2, most_speckles) { speckles.push(rng.below(lip_cells)) }
+
+  Egg {
+    genome: genome.cross(mother.rule(), father.rule(), edit rng),
+    looks: looks.mix(mother.egg.looks, father.egg.looks, edit rng),
+    speckles,
+    parents: Parents { mother: mother.id, father: father.id },
+    generation: max(mother.egg.generation, father.egg.generation) + 1,
+  }
+}

@@ -1,0 +1,40 @@
+import random
+import ./snail { lay_egg, name_of }
+
+fn egg_of(tank: Tank, mother: Size, father: Size) -> Egg {
+  var rng = random.new(7)
+  lay_egg(tank.snails[mother], tank.snails[father], edit rng)
+}
+
+test "a hatchling is a generation on from its later parent" {
+  var tank = Tank()
+  id = tank.hatch(egg_of(tank, 0, 1))
+  expect tank.get(id)?.egg.generation == 1
+  expect egg_of(tank, 0, 6).generation == 2
+}
+
+test "care reaches only the snail that it's for" {
+  var tank = Tank()
+  id = tank.hatch(egg_of(tank, 0, 1))
+  tank.care_for(id, :fast)
+  tank.follow(id, Routine {}, 9)
+  tank.care_for(99, :fast)
+  expect tank.snails.map(snail => snail.diary.age) == [360, 360, 360, 360, 360, 150, 10]
+}
+
+test "wild snails stay, and a released snail's name isn't given again" {
+  var tank = Tank()
+  egg = egg_of(tank, 0, 1)
+  first = tank.hatch(egg)
+  tank.release(first)
+  tank.release(0)
+  _ = tank.hatch(egg)
+  expect tank.snails.map(snail => snail.id) == [0, 1, 2, 3, 4, 5, 7]
+  expect name_of(6) == "Winkle" and name_of(36) == "Winkle 2"
+}
+
+test "a tank reads back as it was saved" {
+  var tank = Tank()
+  _ = tank.hatch(egg_of(tank, 2, 3))
+  expect json.try_decode<Tank>(json.encode(tank)) == tank
+}
