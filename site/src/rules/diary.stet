@@ -7,7 +7,7 @@ pub const days_to_grow = 360
 pub type Age = Int where 0 <= it <= days_to_grow
 
 // Days count from 1. Most are spent grazing, so only the others are written down.
-pub type Diary { pub readonly age: Age = 0, disturbances: Map<Int, Care> = Map() }
+pub type Diary { pub readonly age: Age = 0, pub readonly disturbances: Map<Int, Care> = Map() }
   claim every day, _ in @disturbances { 1 <= day <= @age }
 
 pub Diary is Json

@@ -8,6 +8,7 @@ import ./wild
 // An id is never used again, even after its snail has been released.
 pub type Tank { pub readonly snails: List<Snail>, next_id: Size }
   claim every snail in @snails { snail.id < @next_id }
+  claim any snail in @snails { snail.is_wild() }
 
 pub Tank is Json
 
@@ -17,6 +18,8 @@ pub fn Tank.new() -> Tank {
 }
 
 pub fn Tank.get(self, id: Int) -> Snail? { @snails.first_where(snail => snail.id == id) }
+
+pub fn Tank.newest(self) -> Snail { @snails[@snails.size - 1] }
 
 // Returns the hatchling's id.
 pub fn Tank.hatch(edit self, egg: Egg) -> Size {

@@ -1,0 +1,4 @@
+.page { max-width: 1560px; margin-inline: auto; padding: 0 16px 16px; background: none }
+header { display: flex; flex-wrap: wrap; align-items: baseline; gap: 4px 18px; padding-block: 12px }
+h1 { font-size: 1.65rem }
+header p { flex: 1 1 20rem; font-size: 0.875rem }

@@ -1,0 +1,36 @@
+import test_tabs { BrowserTab, css }
+import ./rules/looks { Pigment }
+
+pub fn text_of(tab: BrowserTab, selector: Str) -> Text { tab.texts(css(selector)).join(" | ") }
+
+pub fn has_pigment(tab: BrowserTab, canvas: Str, x: F64, y: F64, pigment: Pigment) -> Bool {
+  color = tab.color_at(css(canvas), x, y)
+  (color.r << 16 | color.g << 8 | color.b) == pigment.rgb
+}
+
+// The cells that are on in one row of an unrolled shell, read from the canvas itself.
+pub fn drawn_row(tab: BrowserTab, day: Int, pigment: Pigment, canvas: Str = "#strip") -> List<Int> {
+  cell_size = tab.bounding_box(css(canvas)).width / 72.0
+  var cells = List<Int>()
+  for cell in 0..72 {
+    (x, y) = ((F64(cell) + 0.5) * cell_size, (F64(day) + 0.5) * cell_size)
+    if has_pigment(tab, canvas, x, y, pigment) { cells.push(cell) }
+  }
+
+  cells
+}
+
+// A plain model of a day's grazing, which shares nothing with the page's code.
+pub fn grazed(cells: [Int], rule: Int) -> List<Int> {
+  var next = List<Int>()
+  for cell in 0..72 {
+    var entry = 0
+    for neighbor in [cell + 71, cell, cell + 1] {
+      entry = 2 * entry + cells.count(on => on == neighbor % 72)
+    }
+
+    if (rule >> entry) & 1 == 1 { next.push(cell) }
+  }
+
+  next
+}

@@ -1,0 +1,56 @@
+// The page's state: the saved tank, which snail is on show, and whether time is passing for it.
+import storage
+import ./rules/care { Care }
+import ./rules/diary { Routine, days_to_grow }
+import ./rules/tank { Tank }
+
+pub table Pace | label: Str | day_length: Duration {
+  slow         | "Slow"     | 500ms
+  steady       | "Steady"   | 125ms
+  brisk        | "Brisk"    | 40ms
+}
+
+live saved = storage.slot("tank", Tank())
+pub live snails = @saved.value.snails
+
+var chosen_id = @saved.value.newest().id
+
+// The chosen snail may have been released, here or in another tab.
+pub live snail = @saved.value.get(@chosen_id) else @saved.value.newest()
+pub live shell = @snail.shell()
+
+// Time passes only for the snail that it was started for, and only while that one is on show.
+var started_id: Int? = none
+pub live is_growing = @started_id == @snail.id and not @snail.is_grown()
+
+pub var pace = Pace.steady
+pub var routine = Routine {}
+
+task pass_days {
+  run while @is_growing
+
+  loop {
+    await sleep(@pace.day_length)
+    if Window.is_visible() { follow_routine(1) }
+  }
+}
+
+fn follow_routine(days: Int) {
+  (id, orders) = (@snail.id, @routine)
+  @saved.change(tank => tank.follow(id, orders, days))
+}
+
+pub fn grow() { @started_id = @snail.id }
+
+pub fn pause() { @started_id = none }
+
+pub fn finish() { follow_routine(days_to_grow) }
+
+pub fn give(care: Care) {
+  id = @snail.id
+  @saved.change(tank => tank.care_for(id, care))
+}
+
+pub fn set_pace(pace: Pace) { @pace = pace }
+
+pub fn set_routine(routine: Routine) { @routine = routine }

@@ -1,0 +1,20 @@
+section { display: grid; gap: 10px }
+.line { display: flex; gap: 8px }
+.line > * { flex: 1; min-width: 0 }
+.cares { display: grid; grid-template-columns: 1fr 1fr; gap: 8px }
+
+.care {
+  display: grid;
+  align-content: start;
+  gap: 2px;
+  padding: 8px 10px;
+  border: 1px solid color-mix(in srgb, var(--care) 40%, transparent);
+  border-radius: var(--radius);
+  background: color-mix(in srgb, var(--care) 9%, transparent);
+  text-align: start;
+  touch-action: manipulation;
+}
+
+.care:hover { background: color-mix(in srgb, var(--care) 20%, transparent) }
+.care b { display: flex; align-items: center; gap: 6px; color: var(--care) }
+.care small { color: var(--muted-foreground); font-size: 0.72rem }

@@ -1,0 +1,32 @@
+// The screen on which a snail is grown and admired.
+import ../keeper
+import ../rules/diary { days_to_grow }
+import ./care_panel { CarePanel }
+import ./strip { Strip }
+
+pub view TankScreen() {
+  <div class="tank">
+    <section class="panel stage">
+      <Nameplate/>
+    </section>
+    <Strip/>
+    <div class="panel notes" tabindex="-1">
+      <div class="age">
+        <h3 id="age">"Day {keeper.snail.diary.age} of {days_to_grow}"</h3>
+        <progress
+          aria-labelledby="age"
+          max={days_to_grow}
+          value={keeper.snail.diary.age}
+        ></progress>
+      </div>
+      if not keeper.snail.is_grown() { <CarePanel/> }
+    </div>
+  </div>
+}
+
+view Nameplate() {
+  <hgroup>
+    <h2>{keeper.snail.name()}</h2>
+    <p id="looks">"A {keeper.snail.egg.looks.description()}"</p>
+  </hgroup>
+}
