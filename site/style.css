@@ -5,20 +5,21 @@
 /* The page is always dark, like deep water, so that the pale shells stand out. */
 :root {
   color-scheme: dark;
-  --background: #081a21;
-  --card: #0f2730;
-  --popover: #12303a;
-  --muted: #173640;
-  --accent: #1c404b;
-  --border: #24454f;
-  --muted-foreground: #a2bcc2;
+  --background: light-dark(#fff, #081a21);
+  --card: light-dark(#fff, #0f2730);
+  --popover: light-dark(#fff, #12303a);
+  --muted: light-dark(#fff, #173640);
+  --secondary: light-dark(#fff, #1c404b);
+  --accent: light-dark(#fff, #1c404b);
+  --border: light-dark(#fff, #24454f);
+  --muted-foreground: light-dark(#444, #a2bcc2);
   --radius: 10px;
   --font-heading: "Iowan Old Style", Palatino, Georgia, "Liberation Serif", serif;
   --water: radial-gradient(circle at 50% 38%, #23606b, #123843 55%, #0c252e);
 }
 
 body { background: var(--background) }
-h1, h2 { font-weight: 500; letter-spacing: 0 }
+h1, h2 { font-family: var(--font-heading); font-weight: 500; letter-spacing: 0 }
 
 h3 {
   color: var(--muted-foreground);

@@ -1,4 +1,7 @@
+import site
 import ./views/tank_screen { TankScreen }
+
+const config = site.Config { base: "./", wasm: ["site/src/paint/portrait"] }
 
 view Page() {
   <div class="dark page">

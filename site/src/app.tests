@@ -1,4 +1,4 @@
-import test_tabs { css, open_tab, wait }
+import test_tabs { BrowserTab, TestColor, css, open_tab, wait }
 import ./helpers { drawn_row, grazed, text_of }
 
 with test_tabs
@@ -63,4 +63,41 @@ test "two tabs can grow one snail at once, and a reload keeps every day" {
   first.reload()
   expect text_of(first, "#age") == "Day 155 of 360"
   expect first.count(css(".mark[title='Chill on day 155']")) == 1
+}
+
+test "choosing another snail pauses the one that was growing" {
+  tab = open_tab("/")
+  tab.click("Grow")
+  tab.click("Tamsin")
+  expect text_of(tab, ".stage h2, #age") == "Tamsin | Day 360 of 360"
+  expect text_of(tab, "#looks") == "A cone shell, chestnut on cream"
+  tab.click("Pip")
+  wait(1s)
+  expect text_of(tab, ".shelf [aria-pressed=true]") == "Pip Table 126 Day 150"
+}
+
+fn spiral_colors(tab: BrowserTab) -> List<TestColor> {
+  wait(300ms)
+  [200.0, 230.0, 260.0, 290.0].map(at => tab.color_at(css("#spiral"), at, at))
+}
+
+test "a drag turns the shell, until it's let go" {
+  tab = open_tab("/")
+  at_first = spiral_colors(tab)
+  tab.point_at(css(".turntable"), 250.0, 300.0)
+  tab.pointer_down()
+  tab.point_at(css(".turntable"), 330.0, 300.0)
+  tab.pointer_up()
+  turned = spiral_colors(tab)
+  tab.point_at(css(".turntable"), 100.0, 400.0)
+  expect turned != at_first and spiral_colors(tab) == turned
+}
+
+test "one arrow key undoes the turn of its opposite" {
+  tab = open_tab("/")
+  at_first = spiral_colors(tab)
+  tab.press_in(css(".turntable"), "left")
+  expect spiral_colors(tab) != at_first
+  tab.press("right")
+  expect spiral_colors(tab) == at_first
 }

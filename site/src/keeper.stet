@@ -40,6 +40,11 @@ fn follow_routine(days: Int) {
   @saved.change(tank => tank.follow(id, orders, days))
 }
 
+pub fn choose(id: Size) {
+  if id != @snail.id { pause() }
+  @chosen_id = id
+}
+
 pub fn grow() { @started_id = @snail.id }
 
 pub fn pause() { @started_id = none }

@@ -22,7 +22,16 @@ pub table Ground | rgb: u32 {
   gold           | 0xf6cf72
 }
 
-pub type Form = moon | turban | whelk | cone | coil
+// The shape of a shell. The lip's middle is 1 from the axis, and `drop` below the apex. `width` and
+// `height` are its half sizes, and `lean` is how far its top leans outward. It grows `swell` times
+// in each turn, and a grown snail's rows cover `turns` turns.
+pub table Form | turns: F64 | swell: F64 | drop: F64 | width: F64 | height: F64 | lean: F64 {
+  moon         | 3.0        | 2.1        | 1.7       | 0.95       | 1.1         | 0.0
+  turban       | 3.6        | 1.65       | 2.5       | 0.95       | 0.9         | 0.0
+  whelk        | 4.2        | 1.45       | 5.6       | 1.15       | 1.7         | 0.4
+  cone         | 4.5        | 1.3        | 4.2       | 0.5        | 2.7         | 0.75
+  coil         | 2.2        | 2.2        | 0.15      | 0.52       | 0.52        | 0.0
+}
 
 pub data Looks is Json { pigment: Pigment, ground: Ground, form: Form }
 

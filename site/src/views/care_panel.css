@@ -5,7 +5,7 @@ section { display: grid; gap: 10px }
 
 .care {
   display: grid;
-  align-content: start;
+  place-content: start;
   gap: 2px;
   padding: 8px 10px;
   border: 1px solid color-mix(in srgb, var(--care) 40%, transparent);

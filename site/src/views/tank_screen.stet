@@ -2,12 +2,15 @@
 import ../keeper
 import ../rules/diary { days_to_grow }
 import ./care_panel { CarePanel }
+import ./shelf { Shelf }
 import ./strip { Strip }
+import ./turntable { Turntable }
 
 pub view TankScreen() {
   <div class="tank">
     <section class="panel stage">
       <Nameplate/>
+      <Turntable key={keeper.snail.id}/>
     </section>
     <Strip/>
     <div class="panel notes" tabindex="-1">
@@ -21,6 +24,12 @@ pub view TankScreen() {
       </div>
       if not keeper.snail.is_grown() { <CarePanel/> }
     </div>
+    <Shelf
+      label="Your snails"
+      snails={keeper.snails}
+      chosen={[keeper.snail.id]}
+      on.choose={keeper.choose(value)}
+    />
   </div>
 }
 

@@ -1,0 +1,39 @@
+// A row of snails to choose from.
+import ../paint/portrait { portrait }
+import ../paint/space { Rotation }
+import ../rules/snail { Snail }
+import ./picture { Picture }
+
+pub view Thumbnail(snail: Snail, size: Size = 144) {
+  live picture = portrait(snail.shell().rows, snail.egg.looks, Rotation {}, size)
+
+  <Picture
+    image={@picture}
+    aria-hidden="true"
+    style.width="{size / 2}px"
+    style.height="{size / 2}px"
+  />
+}
+
+// The newest snail comes first.
+pub view Shelf(label: Str, snails: [Snail], chosen: [Int], on.choose: Size) {
+  <div class="shelf" role="group" aria-label={label}>
+    for snail in snails.reversed() {
+      <button
+        class="plain panel"
+        aria-label={snail.name()}
+        aria-pressed={chosen.has(snail.id)}
+        on.click={on.choose(snail.id)}
+      >
+        <Thumbnail snail={snail}/>
+        <span>
+          <b>{snail.name()}</b>
+          <small>"Table {snail.rule().number()}"</small>
+          <small>
+            if snail.is_grown() { "Grown" } else { "Day {snail.diary.age}" }
+          </small>
+        </span>
+      </button>
+    }
+  </div>
+}

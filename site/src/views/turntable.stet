@@ -1,0 +1,55 @@
+// The snail on show, which can be turned by dragging or by the arrow keys.
+import extra/gestures
+import ../keeper
+import ../paint/portrait { portrait }
+import ../paint/space { Rotation }
+import ./picture { Picture }
+
+// A picture that's changing is drawn small, to keep up, and then again in detail once it rests.
+const quick_size = 560
+const fine_size = 1000
+
+// A drag across the whole width turns the shell this many radians.
+const turn_per_width = 5.0
+
+pub view Turntable() {
+  var rotation = Rotation {}
+  var pointers = gestures.Pointers.new()
+  var rested_at: (Rotation, Int)? = none
+
+  live moment = (@rotation, Int(keeper.snail.diary.age))
+  live size = if @rested_at == @moment { fine_size } else { quick_size }
+  live picture = portrait(keeper.shell.rows, keeper.snail.egg.looks, @rotation, @size)
+
+  task sharpen {
+    run while not keeper.is_growing and @pointers.count() == 0
+    restart on @moment
+
+    await sleep(200ms)
+    @rested_at = @moment
+  }
+
+  fn turn(motion: gestures.Motion?, width: F64) {
+    step = motion else return
+    @rotation = @rotation.turned(turn_per_width * step.dx / width, turn_per_width * step.dy / width)
+  }
+
+  <div
+    class="turntable"
+    tabindex="0"
+    role="group"
+    aria-label="Turn the shell by dragging, or with the arrow keys"
+    on.pointerdown={if event.button == 0 { @pointers.press(event) }}
+    on.pointermove={turn(@pointers.move(event), event.width)}
+    on.pointerup={@pointers.lift(event)}
+    on.pointercancel={@pointers.cancel(event)}
+    on.keydown={
+      if not event.key.starts_with("Arrow") { return }
+      event.prevent_default()
+      // An arrow's motion pans a view, which is the opposite of pushing the shell that way.
+      turn(gestures.key(event, 1.0, 1.0), -1.0)
+    }
+  >
+    <Picture id="spiral" image={@picture} aria-label="{keeper.snail.name()}'s shell"/>
+  </div>
+}
