@@ -10,6 +10,7 @@
   --popover: light-dark(#fff, #12303a);
   --muted: light-dark(#fff, #173640);
   --secondary: light-dark(#fff, #1c404b);
+  --input: light-dark(#666, #7d989e);
   --accent: light-dark(#fff, #1c404b);
   --border: light-dark(#fff, #24454f);
   --muted-foreground: light-dark(#444, #a2bcc2);

@@ -17,12 +17,25 @@ pub fn pose(form: Form) -> Rotation {
   Rotation {}.rolled(spin).turned(0.0, -tilt).rolled(lean)
 }
 
+// How the shell sits on a snail's back, with its mouth low and to the front.
+pub fn carrying_pose(form: Form) -> Rotation {
+  (spin, tilt, lean) = match form {
+    :moon => (0.0, 0.3, -0.55)
+    :turban => (0.5, 1.05, 0.45)
+    :whelk => (0.9, 1.3, 0.9)
+    :cone => (0.2, 1.3, 1.15)
+    :coil => (0.0, 0.0, -0.55)
+  }
+
+  Rotation {}.rolled(spin).turned(0.0, -tilt).rolled(lean)
+}
+
 // The tube goes on inward past the printed rows, as the bare tip that the snail had in its egg.
 fn all_turns(form: Form) -> F64 { 2.5 * form.turns }
 
 // The tube starts at the lip, which is at the bottom and opens to the left. The apex is nearest.
 pub fn surface(form: Form, rings: Size, sides: Size) -> Tube {
-  Tube(rings, sides, (along, around) => {
+  Tube(:shell, rings, sides, (along, around) => {
     turns = turns_at(form, along)
     (out, up) = outline(form, around)
     Point(out * (tau * turns).sin(), -out * (tau * turns).cos(), up) * form.swell.pow(-turns)

@@ -1,10 +1,17 @@
 // Every part of a snail is a tube: a series of rings, each with the same number of points.
 import ./space { Point }
 
-pub data Tube { rings: Size, sides: Size, points: List<Point> }
+pub type Material = shell | skin | eye
+
+pub data Tube { material: Material, rings: Size, sides: Size, points: List<Point> }
 
 // `point_at` is given how far along the tube and how far around it a point is, each from 0 to 1.
-pub fn Tube.new(rings: Size, sides: Size, point_at: fn(F64, F64) -> Point) -> Tube {
+pub fn Tube.new(
+  material: Material,
+  rings: Size,
+  sides: Size,
+  point_at: fn(F64, F64) -> Point,
+) -> Tube {
   var points = List<Point>()
   for ring in 0..rings {
     for side in 0..sides {
@@ -12,7 +19,7 @@ pub fn Tube.new(rings: Size, sides: Size, point_at: fn(F64, F64) -> Point) -> Tu
     }
   }
 
-  Tube { rings, sides, points }
+  Tube { material, rings, sides, points }
 }
 
 pub fn Tube.point(self, ring: Int, side: Int) -> Point {
