@@ -11,6 +11,7 @@
   --muted: light-dark(#fff, #173640);
   --secondary: light-dark(#fff, #1c404b);
   --input: light-dark(#666, #7d989e);
+  --chart-4: light-dark(#666, #7d989e);
   --accent: light-dark(#fff, #1c404b);
   --border: light-dark(#fff, #24454f);
   --muted-foreground: light-dark(#444, #a2bcc2);

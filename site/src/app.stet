@@ -1,4 +1,5 @@
 import site
+import widgets/tooltips
 import ./views/tank_screen { TankScreen }
 
 const config = site.Config { base: "./", wasm: ["site/src/paint/portrait"] }
@@ -14,5 +15,6 @@ view Page() {
     <main>
       <TankScreen/>
     </main>
+    <tooltips.Tooltips/>
   </div>
 }

@@ -21,9 +21,7 @@ pub fn Image.set(edit self, x: Int, y: Int, rgb: u32) {
 pub fn unrolled(rows: [Row], looks: Looks) -> Image {
   var image = Image.clear(lip_cells, rows.size)
   for y, row in rows {
-    for x, is_on in row {
-      image.set(x, y, if is_on { looks.pigment.rgb } else { looks.ground.rgb })
-    }
+    for x, is_on in row { image.set(x, y, looks.rgb(is_on)) }
   }
 
   image

@@ -1,22 +1,72 @@
-// The shell unrolled, with a mark beside each row that was disturbed.
+// The shell unrolled, with a mark beside each row that was disturbed. Any cell can be asked about.
 import ../keeper
 import ../paint/image
+import ../rules/explain { Place }
+import ../rules/row { lip_cells }
 import ./care_panel { CareIcon }
 import ./picture { Picture }
 
-pub view Strip() {
+const hint = "The newest row is at the bottom. Point at a cell to see why it's on or off."
+
+pub view Strip(edit probe: Place?) {
   live picture = image.unrolled(keeper.shell.rows, keeper.snail.egg.looks)
 
   <section class="panel strip">
     <h3>"The shell, unrolled"</h3>
     <div class="scroller" follow={keeper.snail.id}>
-      <div class="sheet">
+      <div
+        class="sheet"
+        tabindex="0"
+        role="group"
+        aria-label="Pick a cell with the arrow keys"
+        on.pointermove={@probe = place_under(event)}
+        on.click={@probe = place_under(event)}
+        on.keydown={
+          @probe = place_after_key(@probe, event.key) else return
+          event.prevent_default()
+          Window.scroll_into_view("probe")
+        }
+      >
         <Picture id="strip" image={@picture} aria-label="{keeper.snail.name()}'s shell, unrolled"/>
         <CareMarks/>
+        if @probe is some(probe) {
+          <span
+            id="probe"
+            style.top="{height_of(probe.day)}%"
+            style.left="{100.0 * (F64(probe.cell) + 0.5) / F64(lip_cells)}%"
+          ></span>
+        }
       </div>
     </div>
-    <small class="muted">"The newest row, at the bottom, is the lip."</small>
+    <small id="reason" class="muted" role="status">{reason_at(@probe) else hint}</small>
   </section>
+}
+
+fn reason_at(probe: Place?) -> Text? {
+  explain.describe_cell(keeper.snail.egg, keeper.shell, try probe)
+}
+
+fn place_under(event: PointerEvent) -> Place {
+  rows = keeper.shell.rows.size
+  Place {
+    day: (F64(rows) * event.y / event.height).floor().to_int_clamped(0, rows - 1),
+    cell: (F64(lip_cells) * event.x / event.width).floor().to_int_clamped(0, lip_cells - 1),
+  }
+}
+
+// The keys start from the middle of the lip. It's none for a key that isn't an arrow.
+fn place_after_key(probe: Place?, key: Str) -> Place? {
+  (across, down) = match key {
+    "ArrowLeft" => (-1, 0)
+    "ArrowRight" => (1, 0)
+    "ArrowUp" => (0, -1)
+    "ArrowDown" => (0, 1)
+    else => return none
+  }
+
+  age = keeper.snail.diary.age
+  from = probe else return Place { day: age, cell: lip_cells / 2 }
+  Place { day: (from.day + down).clamp(0, age), cell: (from.cell + across).floor_mod(lip_cells) }
 }
 
 // How far down the sheet the middle of a day's row is, in percent.

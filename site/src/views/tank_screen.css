@@ -9,6 +9,7 @@ hgroup { position: absolute; z-index: 1; inset: 16px 20px auto; pointer-events: 
 hgroup h2 { font-size: 2rem }
 hgroup p { margin: 0; color: #c3d9dd; font-size: 0.85rem }
 .notes { display: flex; flex-direction: column; gap: 14px; padding: 14px; outline: none }
+.heredity { display: grid; gap: 6px; margin-top: auto }
 .age { display: flex; align-items: center; gap: 12px }
 .age h3 { min-width: 7.2rem; font-variant-numeric: tabular-nums }
 .age progress { flex: 1 }

@@ -1,35 +1,51 @@
 // The screen on which a snail is grown and admired.
 import ../keeper
 import ../rules/diary { days_to_grow }
+import ../rules/explain { Place }
 import ./care_panel { CarePanel }
+import ./rule_table { OriginKey, RuleTable }
 import ./shelf { Shelf }
 import ./strip { Strip }
 import ./turntable { Turntable }
 
 pub view TankScreen() {
   <div class="tank">
-    <section class="panel stage">
-      <Nameplate/>
-      <Turntable key={keeper.snail.id}/>
-    </section>
-    <Strip/>
-    <div class="panel notes" tabindex="-1">
-      <div class="age">
-        <h3 id="age">"Day {keeper.snail.diary.age} of {days_to_grow}"</h3>
-        <progress
-          aria-labelledby="age"
-          max={days_to_grow}
-          value={keeper.snail.diary.age}
-        ></progress>
-      </div>
-      if not keeper.snail.is_grown() { <CarePanel/> }
-    </div>
+    <SnailOnShow key={keeper.snail.id}/>
     <Shelf
       label="Your snails"
       snails={keeper.snails}
       chosen={[keeper.snail.id]}
       on.choose={keeper.choose(value)}
     />
+  </div>
+}
+
+view SnailOnShow() {
+  var probe: Place? = none
+
+  live entry = if @probe is some(probe) { explain.entry_used(keeper.shell, probe) } else { none }
+
+  <section class="panel stage">
+    <Nameplate/>
+    <Turntable/>
+  </section>
+  <Strip probe={edit @probe}/>
+  <div class="panel notes" tabindex="-1">
+    <AgeGauge/>
+    if not keeper.snail.is_grown() { <CarePanel/> }
+    <section class="heredity">
+      <h3>"Inherited table {keeper.snail.rule().number()}"</h3>
+      <small class="muted">"Three neighbors decide the cell that grows below them."</small>
+      <RuleTable egg={keeper.snail.egg} current={@entry}/>
+      <OriginKey egg={keeper.snail.egg}/>
+    </section>
+  </div>
+}
+
+view AgeGauge() {
+  <div class="age">
+    <h3 id="age">"Day {keeper.snail.diary.age} of {days_to_grow}"</h3>
+    <progress aria-labelledby="age" max={days_to_grow} value={keeper.snail.diary.age}></progress>
   </div>
 }
 

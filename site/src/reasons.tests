@@ -1,0 +1,47 @@
+import test_tabs { BrowserTab, css, open_tab }
+import ./helpers { text_of }
+
+with test_tabs
+
+fn ask_about(tab: BrowserTab, day: Int, cell: Int) -> Text {
+  tab.point_at(css(".sheet"), F64(4 * cell - 2), F64(4 * day + 2))
+  text_of(tab, "#reason")
+}
+
+test "a cell is traced to its entry, and the entry to a parent" {
+  tab = open_tab("/")
+  tab.scroll_by(css(".scroller"), 0.0, -2000.0)
+  expect ask_about(tab, 0, 37) == "Day 0, cell 37 was on when the snail hatched."
+  expect tab.count(css(".entry.current")) == 0
+  expect ask_about(tab, 1, 36) == "Day 1, cell 36: off-off-on gives on, from a wild father."
+  expect ask_about(tab, 1, 38) == "Day 1, cell 38: on-off-off gives on, from a wild mother."
+  expect tab.name_of(css(".entry.current")) == "on-off-off gives on, from a wild mother"
+}
+
+test "the keys reach a cell, and care that overruled the table is named" {
+  tab = open_tab("/")
+  tab.click("Feast")
+  tab.click("Feast")
+  tab.press_in(css(".sheet"), "up")
+  tab.press("down")
+  tab.press("left")
+  expect text_of(tab, "#reason")
+    == "Day 152, cell 36: on-on-on gives off, from a wild father. But the feast turned it on."
+  tab.click("Tamsin")
+  expect tab.has_text(css("#reason"), "Point at a cell")
+}
+
+test "the table is drawn as its number says" {
+  tab = open_tab("/")
+  tab.click("Tamsin")
+  drawn = List.filled_by(
+    8,
+    entry => List
+      .filled_by(4, cell => {
+        swatch = css(".entry:nth-child({entry + 1}) i:nth-child({cell + 1})")
+        if (tab.attribute(swatch, "style") else "").contains("122") { "#" } else { "." }
+      })
+      .join(""),
+  )
+  expect drawn.join(" ") == "###. ##.. #.#. #..# .### .#.# ..## ...."
+}

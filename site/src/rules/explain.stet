@@ -1,0 +1,48 @@
+// Says in words why a cell of a shell is on or off.
+import ./genome { Origin }
+import ./row { Cell, Entry, entry_at }
+import ./shell { Shell }
+import ./snail { Egg, name_of }
+
+pub data Place { day: Size, cell: Cell }
+
+// The table's entry that was used at a place. The first row didn't use any.
+pub fn entry_used(shell: Shell, place: Place) -> Entry? {
+  if not (1 <= place.day < shell.rows.size) { return none }
+  entry_at(shell.rows[place.day - 1], place.cell)
+}
+
+pub fn cells_of(entry: Entry) -> [Bool; 3] { [entry >= 4, entry % 4 >= 2, entry % 2 == 1] }
+
+fn state(is_on: Bool) -> Text {
+  if is_on { "on" } else { "off" }
+}
+
+pub fn source(egg: Egg, origin: Origin) -> Text {
+  match origin {
+    :mother => egg.parents.map(parents => name_of(parents.mother)) else "a wild mother"
+    :father => egg.parents.map(parents => name_of(parents.father)) else "a wild father"
+    :mutation => "a mutation"
+  }
+}
+
+pub fn describe_entry(egg: Egg, entry: Entry) -> Text {
+  above = cells_of(entry).map(state).join("-")
+  below = state(egg.genome.rule.entries[entry])
+  "{above} gives {below}, from {source(egg, egg.genome.origins[entry])}"
+}
+
+// It's none if the shell has no such row.
+pub fn describe_cell(egg: Egg, shell: Shell, place: Place) -> Text? {
+  is_on = (try shell.rows.get(place.day))[place.cell]
+  opening = "Day {place.day}, cell {place.cell + 1}"
+  entry =
+    entry_used(shell, place) else return "{opening} was {state(is_on)} when the snail hatched."
+
+  var text = "{opening}: {describe_entry(egg, entry)}."
+  if is_on != shell.rule.entries[entry] {
+    text.add(" But the {shell.diary.care_on(place.day).name} turned it {state(is_on)}.")
+  }
+
+  text
+}
