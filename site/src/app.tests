@@ -101,3 +101,17 @@ test "one arrow key undoes the turn of its opposite" {
   tab.press("right")
   expect spiral_colors(tab) == at_first
 }
+
+fn is_lip_in_view(tab: BrowserTab) -> Bool {
+  (strip, window) = (tab.bounding_box(css("#strip")), tab.bounding_box(css(".scroller")))
+  window.y < strip.y + strip.height <= window.y + window.height
+}
+
+test "the lip is in view at first, and stays there as the shell grows" {
+  tab = open_tab("/")
+  wait(100ms)
+  expect is_lip_in_view(tab)
+  tab.click("Grow")
+  wait(1050ms)
+  expect is_lip_in_view(tab)
+}
