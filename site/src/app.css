@@ -1,4 +1,6 @@
 .page { max-width: 1560px; margin-inline: auto; padding: 0 16px 16px; background: none }
 header { display: flex; flex-wrap: wrap; align-items: baseline; gap: 4px 18px; padding-block: 12px }
-h1 { font-size: 1.65rem }
+h1 { font-size: 1.65rem; outline: none; scroll-margin-top: 2rem }
 header p { flex: 1 1 20rem; font-size: 0.875rem }
+header :global([role="tab"]) { font-size: 1rem }
+main :global([role="tabpanel"]) { display: block; margin: 0; padding: 0 }

@@ -1,5 +1,8 @@
 import site
+import widgets/tabs
 import widgets/tooltips
+import ./screens { Screen }
+import ./views/breed_screen { BreedScreen }
 import ./views/tank_screen { TankScreen }
 
 const config = site.Config { base: "./", wasm: ["site/src/paint/portrait"] }
@@ -7,13 +10,27 @@ const config = site.Config { base: "./", wasm: ["site/src/paint/portrait"] }
 view Page() {
   <div class="dark page">
     <header>
-      <h1>"One Row of Shell"</h1>
+      <h1 id="top" tabindex="-1">"One Row of Shell"</h1>
       <p class="muted">
         "A sea snail prints one row a day. Every feast, fast and cold night leaves its mark."
       </p>
+      <tabs.Tabs
+        id="screens"
+        aria-label="Screens"
+        items={Screen.all}
+        selected={screens.screen}
+        on.select={screens.open(value)}
+      >
+        view label(screen) { {screen.label} }
+      </tabs.Tabs>
     </header>
     <main>
-      <TankScreen/>
+      <tabs.Panel id="screens">
+        match screens.screen {
+          :tank => <TankScreen/>
+          :breed => <BreedScreen/>
+        }
+      </tabs.Panel>
     </main>
     <tooltips.Tooltips/>
   </div>

@@ -2,6 +2,7 @@
 import storage
 import ./rules/care { Care }
 import ./rules/diary { Routine, days_to_grow }
+import ./rules/snail { Egg }
 import ./rules/tank { Tank }
 
 pub table Pace | label: Str | day_length: Duration {
@@ -54,6 +55,11 @@ pub fn finish() { follow_routine(days_to_grow) }
 pub fn give(care: Care) {
   id = @snail.id
   @saved.change(tank => tank.care_for(id, care))
+}
+
+pub fn hatch(egg: Egg) {
+  choose(@saved.change(tank => tank.hatch(egg)))
+  grow()
 }
 
 pub fn set_pace(pace: Pace) { @pace = pace }

@@ -43,6 +43,11 @@ pub fn Snail.is_wild(self) -> Bool { @egg.parents is none }
 
 pub fn Snail.is_grown(self) -> Bool { @diary.is_full() }
 
+pub fn Snail.descent(self) -> Text {
+  parents = @egg.parents else return "Found in the wild"
+  "Generation {@egg.generation}, from {name_of(parents.mother)} and {name_of(parents.father)}"
+}
+
 pub fn Snail.shell(self) -> Shell {
   claim result.rule == @egg.genome.rule and identical(result.diary, @diary)
 

@@ -20,7 +20,8 @@ view Swatch(egg: Egg, is_on: Bool) {
   <i style.background-color="rgb({rgb >> 16} {(rgb >> 8) & 255} {rgb & 255})"></i>
 }
 
-pub view RuleTable(egg: Egg, current: Entry? = none) {
+// A parent's entries are all tagged with the part that it plays, which is `offered_as`.
+pub view RuleTable(egg: Egg, current: Entry? = none, offered_as: Origin? = none) {
   <div class="entries">
     for entry in reverse 0..entry_count {
       description = explain.describe_entry(egg, entry)
@@ -33,7 +34,7 @@ pub view RuleTable(egg: Egg, current: Entry? = none) {
       >
         for at, is_on in explain.cells_of(entry) key at { <Swatch egg={egg} is_on={is_on}/> }
         <Swatch egg={egg} is_on={egg.genome.rule.entries[entry]}/>
-        <OriginTag origin={egg.genome.origins[entry]}/>
+        <OriginTag origin={offered_as else egg.genome.origins[entry]}/>
       </div>
     }
   </div>

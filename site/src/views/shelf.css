@@ -5,3 +5,8 @@ button[aria-pressed="true"] { border-color: var(--primary); background: var(--mu
 span { display: grid; text-align: start; line-height: 1.35 }
 b { font: 500 1.1rem/1.4 var(--font-heading) }
 small { color: var(--muted-foreground) }
+
+.compact { gap: 6px }
+.compact button { flex-direction: column; gap: 0; min-width: 0; padding: 4px 8px }
+.compact b { font-size: 0.95rem }
+.compact small { display: none }

@@ -16,13 +16,19 @@ pub view Thumbnail(snail: Snail, size: Size = 144) {
 }
 
 // The newest snail comes first.
-pub view Shelf(label: Str, snails: [Snail], chosen: [Int], on.choose: Size) {
-  <div class="shelf" role="group" aria-label={label}>
+pub view Shelf(
+  label: Str,
+  snails: [Snail],
+  chosen: Int,
+  is_compact: Bool = false,
+  on.choose: Size,
+) {
+  <div class="shelf" class.compact={is_compact} role="group" aria-label={label}>
     for snail in snails.reversed() {
       <button
         class="plain panel"
         aria-label={snail.name()}
-        aria-pressed={chosen.has(snail.id)}
+        aria-pressed={snail.id == chosen}
         on.click={on.choose(snail.id)}
       >
         <Thumbnail snail={snail}/>

@@ -14,7 +14,7 @@ pub view TankScreen() {
     <Shelf
       label="Your snails"
       snails={keeper.snails}
-      chosen={[keeper.snail.id]}
+      chosen={keeper.snail.id}
       on.choose={keeper.choose(value)}
     />
   </div>
@@ -53,5 +53,6 @@ view Nameplate() {
   <hgroup>
     <h2>{keeper.snail.name()}</h2>
     <p id="looks">"A {keeper.snail.egg.looks.description()}"</p>
+    <p id="descent">{keeper.snail.descent()}</p>
   </hgroup>
 }

@@ -1,0 +1,88 @@
+import test_tabs { BrowserTab, css, open_tab, wait }
+import ./helpers { drawn_row, grazed, text_of }
+import ./rules/looks { Pigment }
+
+with test_tabs
+
+fn choose(tab: BrowserTab, parent: Str, name: Str) {
+  tab.click(css("#parent-{parent} [aria-label={name}]"))
+}
+
+fn table_of(tab: BrowserTab, egg: Str) -> Int {
+  text_of(tab, "{egg} > div > b").replace("Table ", "").to_int() else panic("an egg has a table")
+}
+
+fn pigment_of(tab: BrowserTab, egg: Str) -> Pigment {
+  Pigment.all.first_where(pigment => tab.has_text(css(egg), pigment.name))
+    else panic("an egg has a pigment")
+}
+
+test "every entry of every egg is its named parent's, or is a mutation that neither has" {
+  tab = open_tab("/")
+  tab.click("Breed")
+  choose(tab, "father", "Barnaby")
+  var seen = Set<Text>()
+  for number in 1..=6 {
+    egg = ".egg:nth-child({number})"
+    (child, tags) = (table_of(tab, egg), tab.texts(css("{egg} .origin")))
+    for at, tag in tags {
+      [own, mother, father] =
+        [child, 30, 170].map(rule => (rule >> (7 - at)) & 1) else panic("three")
+      expect (tag == "✦") == (own != mother and own != father)
+      expect (tag != "M" or own == mother) and (tag != "F" or own == father)
+      seen.add(tag)
+    }
+
+    mutations = tags.count(tag => tag == "✦")
+    expect tags.size == 8 and tab.has_text(css(egg), "✦ {mutations} mutation") == (mutations > 0)
+  }
+
+  expect seen.size == 3 and text_of(tab, ".key span") == "M Tamsin | F Barnaby | ✦ a mutation"
+}
+
+test "a hatchling prints what its egg showed, by the table that it showed" {
+  tab = open_tab("/")
+  tab.click("Breed")
+  egg = ".egg:nth-child(2)"
+  (rule, pigment) = (table_of(tab, egg), pigment_of(tab, egg))
+  shown = [0, 1].map(day => drawn_row(tab, day, pigment, "{egg} canvas"))
+  expect not shown[0].is_empty() and shown[1] == grazed(shown[0], rule)
+
+  tab.click("Hatch: egg 2")
+  wait(300ms)
+  tab.click("Pause")
+  expect [0, 1].map(day => drawn_row(tab, day, pigment)) == shown
+  expect text_of(tab, ".stage h2, .heredity h3") == "Winkle | Inherited table {rule}"
+  expect text_of(tab, "#descent") == "Generation 1, from Tamsin and Damson"
+}
+
+test "choosing the other parent swaps the pair, and choosing the same one keeps the eggs" {
+  tab = open_tab("/")
+  tab.click("Breed")
+  eggs = text_of(tab, ".egg")
+  choose(tab, "mother", "Tamsin")
+  expect text_of(tab, ".egg") == eggs
+  tab.click("Lay new eggs")
+  expect text_of(tab, ".egg") != eggs
+  choose(tab, "mother", "Damson")
+  expect text_of(tab, ".parent h3") == "Mother: Damson, table 90 | Father: Tamsin, table 30"
+}
+
+test "only a grown snail can be a parent, and leaving the tank pauses it" {
+  tab = open_tab("/")
+  tab.click("Grow")
+  tab.click("Breed")
+  wait(1s)
+  expect tab.count(css(".parent [aria-label=Pip]")) == 0
+  tab.click("Tank")
+  expect text_of(tab, "#age") == "Day 150 of 360"
+  tab.click("Finish")
+  tab.click("Breed")
+  expect tab.count(css(".parent [aria-label=Pip]")) == 2
+}
+
+test "an egg that has hatched can give a twin" {
+  tab = open_tab("/")
+  for step in ["Breed", "Hatch: egg 1", "Breed", "Hatch a twin: egg 1"] { tab.click(step) }
+  expect tab.texts(css(".shelf b"))[..3] == ["Nerita", "Winkle", "Pip"]
+}

@@ -1,0 +1,49 @@
+// The pair that's being crossed, and their eggs.
+import random
+import ./keeper
+import ./rules/snail { Egg, Snail, lay_egg }
+
+const clutch_size = 6
+
+var mother_id = 0
+var father_id = 4
+var seed = new_seed()
+
+pub live adults = keeper.snails.filter(snail => snail.is_grown())
+
+// If a parent has been released, a wild snail stands in.
+pub live mother = adult(@mother_id, other_than: @father_id)
+pub live father = adult(@father_id, other_than: @mother.id)
+
+// The eggs are derived from the parents, so they can never be those of another pair.
+pub live clutch = lay_clutch(@mother, @father, @seed)
+
+fn new_seed() -> Int { Random.below(1 << 30) }
+
+fn adult(id: Int, other_than: Int) -> Snail {
+  others = @adults.filter(snail => snail.id != other_than)
+  others.first_where(snail => snail.id == id) else others[0]
+}
+
+fn lay_clutch(mother: Snail, father: Snail, seed: Int) -> List<Egg> {
+  var rng = random.new(seed), eggs = List<Egg>()
+  for _ in 0..clutch_size { eggs.push(lay_egg(mother, father, edit rng)) }
+  eggs
+}
+
+pub fn lay_again() { @seed = new_seed() }
+
+// A snail can't be both parents, so choosing the other parent swaps the two.
+pub fn choose_mother(id: Int) {
+  pair(id, if id == @father.id { @mother.id } else { @father.id })
+}
+
+pub fn choose_father(id: Int) {
+  pair(if id == @mother.id { @father.id } else { @mother.id }, id)
+}
+
+fn pair(mother_id: Int, father_id: Int) {
+  if (mother_id, father_id) == (@mother.id, @father.id) { return }
+  (@mother_id, @father_id) = (mother_id, father_id)
+  lay_again()
+}
