@@ -21,6 +21,7 @@
 }
 
 body { background: var(--background) }
+h1, h2, h3, p { margin: 0 }
 h1, h2 { font-family: var(--font-heading); font-weight: 500; letter-spacing: 0 }
 
 h3 {

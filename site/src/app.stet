@@ -3,6 +3,7 @@ import widgets/tabs
 import widgets/tooltips
 import ./screens { Screen }
 import ./views/breed_screen { BreedScreen }
+import ./views/catalog_screen { CatalogScreen }
 import ./views/tank_screen { TankScreen }
 
 const config = site.Config { base: "./", wasm: ["site/src/paint/portrait"] }
@@ -29,6 +30,7 @@ view Page() {
         match screens.screen {
           :tank => <TankScreen/>
           :breed => <BreedScreen/>
+          :catalog => <CatalogScreen/>
         }
       </tabs.Panel>
     </main>

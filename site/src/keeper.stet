@@ -2,7 +2,7 @@
 import storage
 import ./rules/care { Care }
 import ./rules/diary { Routine, days_to_grow }
-import ./rules/snail { Egg }
+import ./rules/snail { Egg, Snail }
 import ./rules/tank { Tank }
 
 pub table Pace | label: Str | day_length: Duration {
@@ -13,6 +13,7 @@ pub table Pace | label: Str | day_length: Duration {
 
 live saved = storage.slot("tank", Tank())
 pub live snails = @saved.value.snails
+pub live adults = @snails.filter(snail => snail.is_grown())
 
 var chosen_id = @saved.value.newest().id
 
@@ -40,6 +41,8 @@ fn follow_routine(days: Int) {
   (id, orders) = (@snail.id, @routine)
   @saved.change(tank => tank.follow(id, orders, days))
 }
+
+pub fn find(id: Int) -> Snail? { @saved.value.get(id) }
 
 pub fn choose(id: Size) {
   if id != @snail.id { pause() }

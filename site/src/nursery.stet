@@ -9,8 +9,6 @@ var mother_id = 0
 var father_id = 4
 var seed = new_seed()
 
-pub live adults = keeper.snails.filter(snail => snail.is_grown())
-
 // If a parent has been released, a wild snail stands in.
 pub live mother = adult(@mother_id, other_than: @father_id)
 pub live father = adult(@father_id, other_than: @mother.id)
@@ -21,7 +19,7 @@ pub live clutch = lay_clutch(@mother, @father, @seed)
 fn new_seed() -> Int { Random.below(1 << 30) }
 
 fn adult(id: Int, other_than: Int) -> Snail {
-  others = @adults.filter(snail => snail.id != other_than)
+  others = keeper.adults.filter(snail => snail.id != other_than)
   others.first_where(snail => snail.id == id) else others[0]
 }
 

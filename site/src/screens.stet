@@ -4,6 +4,7 @@ import ./keeper
 pub table Screen | label: Str {
   tank           | "Tank"
   breed          | "Breed"
+  catalog        | "Catalog"
 }
 
 pub var screen = Screen.tank

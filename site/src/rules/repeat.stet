@@ -9,7 +9,7 @@ pub const fewest_rows = 60
 pub type Repeat { pub readonly first: Size, pub readonly end: Size, pub readonly period: Size }
 
 // The whole motif has to be there at least twice.
-spec fn repeats(rows: [Row], first: Int, end: Int, period: Int) -> Bool {
+pub spec fn repeats(rows: [Row], first: Int, end: Int, period: Int) -> Bool {
   period >= 1
     and 0 <= first
     and end <= rows.size

@@ -47,7 +47,7 @@ view Parent(title: Str, origin: Origin, snail: Snail, on.choose: Size) {
     <h3>"{title}: {snail.name()}, table {snail.rule().number()}"</h3>
     <Shelf
       label="{title}, from your grown snails"
-      snails={nursery.adults}
+      snails={keeper.adults}
       chosen={snail.id}
       is_compact={true}
       on.choose={on.choose(value)}

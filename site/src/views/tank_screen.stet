@@ -3,6 +3,7 @@ import ../keeper
 import ../rules/diary { days_to_grow }
 import ../rules/explain { Place }
 import ./care_panel { CarePanel }
+import ./grown_panel { GrownPanel }
 import ./rule_table { OriginKey, RuleTable }
 import ./shelf { Shelf }
 import ./strip { Strip }
@@ -32,7 +33,7 @@ view SnailOnShow() {
   <Strip probe={edit @probe}/>
   <div class="panel notes" tabindex="-1">
     <AgeGauge/>
-    if not keeper.snail.is_grown() { <CarePanel/> }
+    if keeper.snail.is_grown() { <GrownPanel/> } else { <CarePanel/> }
     <section class="heredity">
       <h3>"Inherited table {keeper.snail.rule().number()}"</h3>
       <small class="muted">"Three neighbors decide the cell that grows below them."</small>
