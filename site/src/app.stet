@@ -1,5 +1,6 @@
 import site
 import widgets/tabs
+import widgets/toasts
 import widgets/tooltips
 import ./screens { Screen }
 import ./views/breed_screen { BreedScreen }
@@ -34,6 +35,7 @@ view Page() {
         }
       </tabs.Panel>
     </main>
+    <toasts.ToastList/>
     <tooltips.Tooltips/>
   </div>
 }

@@ -8,6 +8,9 @@ pub const fewest_rows = 60
 // Other files can't make a Repeat, so the only way to get one is to find it.
 pub type Repeat { pub readonly first: Size, pub readonly end: Size, pub readonly period: Size }
 
+// One period of the rows in which this was found.
+pub fn Repeat.motif(self, rows: [Row]) -> List<Row> { rows[@first..@first + @period] }
+
 // The whole motif has to be there at least twice.
 pub spec fn repeats(rows: [Row], first: Int, end: Int, period: Int) -> Bool {
   period >= 1

@@ -4,8 +4,11 @@ import ../keeper
 import ../nursery
 import ../rules/catalog { listing_of }
 import ../screens
+import ./wallpaper_dialog { WallpaperDialog }
 
 pub view GrownPanel() {
+  var is_unrolled = false
+
   live listing = listing_of(keeper.snail)
 
   <section aria-label="The finished shell">
@@ -17,8 +20,14 @@ pub view GrownPanel() {
       <Icon name={if @listing.period is none { icons.shuffle } else { icons.repeat }}/>
       {@listing.verdict}
     </p>
+    <button class="primary" on.click={@is_unrolled = true}>
+      <Icon name={icons.wallpaper}/>"Unroll as wallpaper"
+    </button>
     <button on.click={breed()}><Icon name={icons.egg}/>"Breed from {keeper.snail.name()}"</button>
   </section>
+  if @is_unrolled {
+    <WallpaperDialog snail={keeper.snail} on.close={@is_unrolled = false}/>
+  }
 }
 
 fn breed() {

@@ -1,0 +1,55 @@
+import test_tabs { BrowserTab, css, open_tab, wait }
+import ./helpers { has_pigment }
+import ./rules/looks { Pigment }
+
+with test_tabs
+
+fn unroll(name: Str) -> BrowserTab {
+  tab = open_tab("/")
+  tab.click(name)
+  tab.click("Unroll as wallpaper")
+  tab.type("Cell size", "12")
+  tab
+}
+
+// Seven cells of one row of the wallpaper, which is 160 cells wide.
+fn drawn(tab: BrowserTab, row: Int, from: Int, pigment: Pigment) -> Text {
+  size = tab.bounding_box(css("#wallpaper")).width / 160.0
+  var cells = ""
+  for cell in from..from + 7 {
+    is_on =
+      has_pigment(tab, "#wallpaper", (F64(cell) + 0.5) * size, (F64(row) + 0.5) * size, pigment)
+    cells.add(if is_on { "#" } else { "." })
+  }
+
+  cells
+}
+
+test "the wallpaper tiles, mirrors and slides the shell's own rows" {
+  tab = unroll("Tamsin")
+  expect drawn(tab, 3, 33, :chestnut) == "##.####" and drawn(tab, 3, 105, :chestnut) == "##.####"
+  tab.click("Mirror")
+  expect drawn(tab, 3, 104, :chestnut) == "####.##"
+  tab.type("Slide along", "2")
+  expect drawn(tab, 1, 33, :chestnut) == "##.####"
+  expect tab.is_disabled("No repeat to tile")
+}
+
+test "a repeat is tiled without the rows that led up to it" {
+  tab = unroll("Damson")
+  expect drawn(tab, 0, 0, :plum) == "##....."
+  tab.click("Only the 8-row repeat")
+  for row in [0, 8, 80] { expect drawn(tab, row, 0, :plum) == "....##." }
+}
+
+test "the download is a PNG of the chosen size" {
+  tab = unroll("Moss")
+  tab.type("Paper", "Phone, 1080 × 2340")
+  tab.click("Download")
+  wait(1s)
+  [file] = tab.downloads() else panic("there should be one download")
+  expect file.name == "Moss wallpaper.png" and file.body[1..4] == "PNG".bytes
+  expect file.body.be32(16) == 1080 and file.body.be32(20) == 2340
+  tab.press("escape")
+  expect not tab.is_visible("Download")
+}
