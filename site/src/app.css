@@ -4,3 +4,4 @@ h1 { font-size: 1.65rem; outline: none; scroll-margin-top: 2rem }
 header p { flex: 1 1 20rem; font-size: 0.875rem }
 header :global([role="tab"]) { font-size: 1rem }
 main :global([role="tabpanel"]) { display: block; margin: 0; padding: 0 }
+.alert { margin-bottom: 12px }

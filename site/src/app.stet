@@ -1,7 +1,9 @@
 import site
+import widgets/dialog
 import widgets/tabs
 import widgets/toasts
 import widgets/tooltips
+import ./keeper
 import ./screens { Screen }
 import ./views/breed_screen { BreedScreen }
 import ./views/catalog_screen { CatalogScreen }
@@ -27,6 +29,11 @@ view Page() {
       </tabs.Tabs>
     </header>
     <main>
+      if keeper.is_save_unreadable {
+        <p class="alert warning" role="alert">
+          "Your saved tank couldn't be read, so this is a new one."
+        </p>
+      }
       <tabs.Panel id="screens">
         match screens.screen {
           :tank => <TankScreen/>
@@ -35,6 +42,7 @@ view Page() {
         }
       </tabs.Panel>
     </main>
+    <dialog.ConfirmDialog/>
     <toasts.ToastList/>
     <tooltips.Tooltips/>
   </div>

@@ -12,6 +12,7 @@ pub table Pace | label: Str | day_length: Duration {
 }
 
 live saved = storage.slot("tank", Tank())
+pub live is_save_unreadable = @saved.is_unreadable
 pub live snails = @saved.value.snails
 pub live adults = @snails.filter(snail => snail.is_grown())
 
@@ -64,6 +65,8 @@ pub fn hatch(egg: Egg) {
   choose(@saved.change(tank => tank.hatch(egg)))
   grow()
 }
+
+pub fn release(id: Int) { @saved.change(tank => tank.release(id)) }
 
 pub fn set_pace(pace: Pace) { @pace = pace }
 

@@ -8,6 +8,7 @@
 hgroup { position: absolute; z-index: 1; inset: 16px 20px auto; pointer-events: none }
 hgroup h2 { font-size: 2rem }
 hgroup p { margin: 0; color: #c3d9dd; font-size: 0.85rem }
+.release { position: absolute; z-index: 1; top: 18px; right: 12px }
 .notes { display: flex; flex-direction: column; gap: 14px; padding: 14px; outline: none }
 .heredity { display: grid; gap: 6px; margin-top: auto }
 .age { display: flex; align-items: center; gap: 12px }

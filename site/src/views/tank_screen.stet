@@ -1,4 +1,6 @@
 // The screen on which a snail is grown and admired.
+import icons { Icon }
+import widgets/dialog
 import ../keeper
 import ../rules/diary { days_to_grow }
 import ../rules/explain { Place }
@@ -29,6 +31,11 @@ view SnailOnShow() {
   <section class="panel stage">
     <Nameplate/>
     <Turntable/>
+    if not keeper.snail.is_wild() {
+      <button class="ghost small release" on.click={await offer_release()}>
+        <Icon name={icons.waves}/>"Release"
+      </button>
+    }
   </section>
   <Strip probe={edit @probe}/>
   <div class="panel notes" tabindex="-1">
@@ -56,4 +63,18 @@ view Nameplate() {
     <p id="looks">"A {keeper.snail.egg.looks.description()}"</p>
     <p id="descent">{keeper.snail.descent()}</p>
   </hgroup>
+}
+
+fn offer_release() {
+  keeper.pause()
+  (id, name) = (keeper.snail.id, keeper.snail.name())
+  detail = "Its shell leaves the tank and the catalog for good. Its children stay."
+  if await dialog.confirm(
+    "Release {name} to the sea?",
+    detail,
+    accept: "Let it go",
+    is_destructive: true,
+  ) {
+    keeper.release(id)
+  }
 }

@@ -1,0 +1,58 @@
+import test_tabs { BrowserTab, css, open_tab, wait }
+import ./helpers { text_of }
+
+with test_tabs
+
+fn with_hatchling() -> BrowserTab {
+  tab = open_tab("/")
+  tab.click("Breed")
+  tab.click("Hatch: egg 1")
+  tab
+}
+
+test "a release has to be confirmed, and doesn't set the next snail growing" {
+  tab = with_hatchling()
+  for step in ["Release", "Cancel"] { tab.click(step) }
+  expect text_of(tab, ".stage h2") == "Winkle"
+  for step in ["Grow", "Release", "Let it go"] { tab.click(step) }
+  wait(1s)
+  expect text_of(tab, ".stage h2, #age") == "Pip | Day 150 of 360"
+  expect tab.count(css(".shelf button")) == 6 and not tab.is_visible("Release")
+}
+
+test "a released parent is still named by its child, and no longer lays eggs" {
+  tab = with_hatchling()
+  for step in ["Finish", "Breed from Winkle", "Hatch: egg 1", "Winkle", "Release", "Let it go"] {
+    tab.click(step)
+  }
+
+  expect text_of(tab, "#descent") == "Generation 2, from Winkle and Damson"
+  tab.click("Breed")
+  expect text_of(tab, ".key span") == "M Tamsin | F Damson | ✦ a mutation"
+}
+
+test "a growing snail can be released from another tab" {
+  tab = with_hatchling()
+  other = open_tab("/")
+  for step in ["Release", "Let it go"] { other.click(step) }
+  wait(1s)
+  expect text_of(tab, ".stage h2, #age") == "Pip | Day 150 of 360"
+}
+
+test "a saved tank whose pedigree is false is refused, and the person is told" {
+  warning = "Your saved tank couldn't be read, so this is a new one."
+  tab = open_tab("/")
+  tab.click("Graze")
+  expect not tab.is_visible(warning)
+  saved = tab.stored(:local, "tank") else panic("the tank is saved")
+  tab.store(:local, "tank", saved.replace(`["mother",`, `["mutation",`))
+  tab.reload()
+  expect tab.is_visible(warning) and text_of(tab, "#age") == "Day 150 of 360"
+}
+
+test "a snail goes on growing when the browser can't save it" {
+  tab = open_tab("/")
+  tab.set_storage_full(true)
+  for step in ["Graze", "Fast"] { tab.click(step) }
+  expect text_of(tab, "#age") == "Day 152 of 360"
+}
