@@ -12,7 +12,7 @@ const pupil = 0x181420
 
 // A tube whose middle follows `path`, which has to lie in an upright plane.
 fn limb(path: fn(F64) -> Point, radius: fn(F64) -> F64) -> Tube {
-  Tube(:skin, 64, 28, (along, around) => {
+  Tube(:skin, 36, 18, (along, around) => {
     // The rings crowd together at the ends, which rounds them off.
     place = ease(along, 0.0, 1.0)
     sideways = Point { z: 1.0 }

@@ -14,7 +14,7 @@ import ./tube { Tube, fit }
 export fn portrait(rows: List<Row>, looks: Looks, rotation: Rotation, size: Size) -> Image {
   // A small picture looks as smooth with fewer triangles.
   sides = 16 + size / 24
-  shell = coil.surface(looks.form, rings: 11 * sides, sides)
+  shell = coil.surface(looks.form, rings: 8 * sides, sides)
   growth = F64(rows.size - 1) / F64(days_to_grow)
   var parts = if growth < 1.0 {
     carried(shell, looks.form, growth)

@@ -19,9 +19,10 @@ pub fn Raster.draw(edit self, tube: Tube, rotation: Rotation, color_at: fn(Spot,
   var last = project_ring(tube, 0, rotation, @image.width)
   for ring in 1..tube.rings {
     next = project_ring(tube, ring, rotation, @image.width)
+    shows_inside = tube.shows_inside(ring)
     for side in 0..tube.sides {
-      @fill(last[side], last[side + 1], next[side], color_at)
-      @fill(next[side], last[side + 1], next[side + 1], color_at)
+      @fill(last[side], last[side + 1], next[side], shows_inside, color_at)
+      @fill(next[side], last[side + 1], next[side + 1], shows_inside, color_at)
     }
 
     last = next
@@ -58,9 +59,16 @@ fn span(a: F64, b: F64, c: F64, size: Size) -> (Int, Int) {
   )
 }
 
-fn Raster.fill(edit self, a: Spot, b: Spot, c: Spot, color_at: fn(Spot, Bool) -> u32) {
+fn Raster.fill(
+  edit self,
+  a: Spot,
+  b: Spot,
+  c: Spot,
+  shows_inside: Bool,
+  color_at: fn(Spot, Bool) -> u32,
+) {
   area = signed_area(a, b, c.x, c.y)
-  if area == 0.0 { return }
+  if area == 0.0 or (area < 0.0 and not shows_inside) { return }
   per_area = 1.0 / area
   (left, right) = span(a.x, b.x, c.x, @image.width)
   (top, bottom) = span(a.y, b.y, c.y, @image.height)
@@ -72,11 +80,11 @@ fn Raster.fill(edit self, a: Spot, b: Spot, c: Spot, color_at: fn(Spot, Bool) ->
       share_c = signed_area(a, b, F64(x), F64(y)) * per_area
       if share_a < 0.0 or share_b < 0.0 or share_c < 0.0 { continue }
 
-      spot = a * share_a + b * share_b + c * share_c
+      nearness = F32(a.nearness * share_a + b.nearness * share_b + c.nearness * share_c)
       pixel = y * @image.width + x
-      if F32(spot.nearness) <= @nearness[pixel] { continue }
-      @nearness[pixel] = F32(spot.nearness)
-      @image.set(x, y, color_at(spot, area < 0.0))
+      if nearness <= @nearness[pixel] { continue }
+      @nearness[pixel] = nearness
+      @image.set(x, y, color_at(a * share_a + b * share_b + c * share_c, area < 0.0))
     }
   }
 }

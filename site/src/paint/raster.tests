@@ -3,7 +3,7 @@ import math { tau }
 // A pipe that lies across the picture, from x = -0.5 to 0.5.
 fn pipe(radius: F64) -> Tube {
   Tube(
-    :shell,
+    :skin,
     5,
     16,
     (along, around) => Point(

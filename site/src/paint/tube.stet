@@ -33,6 +33,9 @@ pub fn Tube.normal(self, ring: Int, side: Int) -> Point {
   along.cross(around).unit()
 }
 
+// Nobody can see far round the bend inside a shell, and leaving that out halves the drawing.
+pub fn Tube.shows_inside(self, ring: Int) -> Bool { @material != :shell or ring < @rings / 6 }
+
 pub fn Tube.move_points(edit self, moved: fn(Point) -> Point) {
   for edit point in @points { point = moved(point) }
 }

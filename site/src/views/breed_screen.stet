@@ -2,7 +2,6 @@
 import icons { Icon }
 import ../keeper
 import ../nursery
-import ../paint/image
 import ../rules/genome { Origin }
 import ../rules/snail { Egg, Snail }
 import ../screens
@@ -57,7 +56,6 @@ view Parent(title: Str, origin: Origin, snail: Snail, on.choose: Size) {
 }
 
 view EggCard(egg: Egg, number: Int) {
-  live preview = image.unrolled(egg.preview(preview_days).rows, egg.looks)
   live verb = if keeper.snails.any(snail => snail.egg == egg) { "Hatch a twin" } else { "Hatch" }
 
   fn hatch() {
@@ -66,7 +64,10 @@ view EggCard(egg: Egg, number: Int) {
   }
 
   <li class="panel egg">
-    <Picture image={@preview} aria-label="The first rows of egg {number}"/>
+    <Picture
+      subject={:unrolled(egg.preview(preview_days).rows, egg.looks)}
+      aria-label="The first rows of egg {number}"
+    />
     <div>
       <b>"Table {egg.genome.rule.number()}"</b>
       mutations = egg.genome.mutation_count()

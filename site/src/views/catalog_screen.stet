@@ -1,7 +1,6 @@
 // Every finished shell, and the families that are still to be found.
 import extra/data_table { DataTable, FilterOption }
 import ../keeper
-import ../paint/image
 import ../rules/catalog { Listing, listing_of }
 import ../rules/family { Family }
 import ../rules/repeat { fewest_rows }
@@ -48,9 +47,11 @@ view FamilyCard(family: Family, members: [Listing]) {
 
 view Sample(snail: Snail) {
   live rows = snail.shell().rows
-  live picture = image.unrolled(@rows[@rows.size - sample_rows..], snail.egg.looks)
 
-  <Picture image={@picture} aria-label="Part of {snail.name()}'s shell"/>
+  <Picture
+    subject={:unrolled(@rows[@rows.size - sample_rows..], snail.egg.looks)}
+    aria-label="Part of {snail.name()}'s shell"
+  />
 }
 
 view ShellTable(listings: List<Listing>) {

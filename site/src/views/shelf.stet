@@ -1,14 +1,12 @@
 // A row of snails to choose from.
-import ../paint/portrait { portrait }
 import ../paint/space { Rotation }
 import ../rules/snail { Snail }
 import ./picture { Picture }
 
 pub view Thumbnail(snail: Snail, size: Size = 144) {
-  live picture = portrait(snail.shell().rows, snail.egg.looks, Rotation {}, size)
-
   <Picture
-    image={@picture}
+    subject={:spiral(snail, Rotation {}, size)}
+    is_lazy={true}
     aria-hidden="true"
     style.width="{size / 2}px"
     style.height="{size / 2}px"

@@ -1,6 +1,5 @@
 // The shell unrolled, with a mark beside each row that was disturbed. Any cell can be asked about.
 import ../keeper
-import ../paint/image
 import ../rules/explain { Place }
 import ../rules/row { lip_cells }
 import ./care_panel { CareIcon }
@@ -9,8 +8,6 @@ import ./picture { Picture }
 const hint = "The newest row is at the bottom. Point at a cell to see why it's on or off."
 
 pub view Strip(edit probe: Place?) {
-  live picture = image.unrolled(keeper.shell.rows, keeper.snail.egg.looks)
-
   <section class="panel strip">
     <h3>"The shell, unrolled"</h3>
     <div class="scroller" follow={keeper.snail.id}>
@@ -27,7 +24,11 @@ pub view Strip(edit probe: Place?) {
           Window.scroll_into_view("probe")
         }
       >
-        <Picture id="strip" image={@picture} aria-label="{keeper.snail.name()}'s shell, unrolled"/>
+        <Picture
+          id="strip"
+          subject={:unrolled(keeper.shell.rows, keeper.snail.egg.looks)}
+          aria-label="{keeper.snail.name()}'s shell, unrolled"
+        />
         <CareMarks/>
         if @probe is some(probe) {
           <span

@@ -1,7 +1,6 @@
 // The snail on show, which can be turned by dragging or by the arrow keys.
 import extra/gestures
 import ../keeper
-import ../paint/portrait { portrait }
 import ../paint/space { Rotation }
 import ./picture { Picture }
 
@@ -19,7 +18,6 @@ pub view Turntable() {
 
   live moment = (@rotation, Int(keeper.snail.diary.age))
   live size = if @rested_at == @moment { fine_size } else { quick_size }
-  live picture = portrait(keeper.shell.rows, keeper.snail.egg.looks, @rotation, @size)
 
   task sharpen {
     run while not keeper.is_growing and @pointers.count() == 0
@@ -50,6 +48,10 @@ pub view Turntable() {
       turn(gestures.key(event, 1.0, 1.0), -1.0)
     }
   >
-    <Picture id="spiral" image={@picture} aria-label="{keeper.snail.name()}'s shell"/>
+    <Picture
+      id="spiral"
+      subject={:spiral(keeper.snail, @rotation, @size)}
+      aria-label="{keeper.snail.name()}'s shell"
+    />
   </div>
 }

@@ -15,7 +15,6 @@ pub view WallpaperDialog(snail: Snail, on.close) {
   live rows = snail.shell().rows
   live motif = repeat.find(@rows).map(found => found.motif(@rows))
   live tile = if @is_repeat_only and @motif is some(motif) { motif } else { @rows }
-  live sheet = wallpaper.print(@tile, snail.egg.looks, @layout)
 
   <dialog.Dialog class="wallpaper" aria-label="Wallpaper" on.close={on.close()}>
     <header>
@@ -28,7 +27,7 @@ pub view WallpaperDialog(snail: Snail, on.close) {
     <Picture
       id="wallpaper"
       class="sheet"
-      image={@sheet}
+      subject={:tiled(@tile, snail.egg.looks, @layout)}
       aria-label="{snail.name()}'s pattern, tiled"
     />
     <div class="options">
