@@ -115,3 +115,24 @@ test "the lip is in view at first, and stays there as the shell grows" {
   wait(1050ms)
   expect is_lip_in_view(tab)
 }
+
+test "the shell spins until it's reset" {
+  tab = open_tab("/")
+  tab.set_frame_rate(10)
+  at_first = spiral_colors(tab)
+  tab.click("Spin")
+  expect spiral_colors(tab) != at_first
+  tab.click("Reset")
+  expect spiral_colors(tab) == at_first and not tab.is_visible("Reset")
+}
+
+test "a touch that's interrupted doesn't keep hold of the shell" {
+  tab = open_tab("/")
+  tab.set_frame_rate(10)
+  tab.click("Spin")
+  tab.finger_down(css(".turntable"), 250.0, 300.0)
+  held = spiral_colors(tab)
+  expect spiral_colors(tab) == held
+  tab.cancel_touch()
+  expect spiral_colors(tab) != held
+}

@@ -3,9 +3,12 @@
 
 .turntable :global(canvas) {
   position: absolute;
-  inset: 64px 12px 20px;
+  inset: 76px 12px 36px;
   width: calc(100% - 24px);
-  height: calc(100% - 84px);
+  height: calc(100% - 112px);
   object-fit: contain;
   filter: drop-shadow(0 22px 16px #03121899);
 }
+
+footer { position: absolute; inset: auto 12px 10px 20px; display: flex; align-items: center; gap: 4px }
+footer small { flex: 1; color: #c3d9dd }

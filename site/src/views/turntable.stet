@@ -1,5 +1,6 @@
 // The snail on show, which can be turned by dragging or by the arrow keys.
 import extra/gestures
+import icons { Icon }
 import ../keeper
 import ../paint/space { Rotation }
 import ./picture { Picture }
@@ -10,9 +11,11 @@ const fine_size = 1000
 
 // A drag across the whole width turns the shell this many radians.
 const turn_per_width = 5.0
+const spin_per_second = 0.7
 
 pub view Turntable() {
   var rotation = Rotation {}
+  var is_spinning = false
   var pointers = gestures.Pointers.new()
   var rested_at: (Rotation, Int)? = none
 
@@ -20,12 +23,27 @@ pub view Turntable() {
   live size = if @rested_at == @moment { fine_size } else { quick_size }
 
   task sharpen {
-    run while not keeper.is_growing and @pointers.count() == 0
+    run while not keeper.is_growing and not @is_spinning and @pointers.count() == 0
     restart on @moment
 
     await sleep(200ms)
     @rested_at = @moment
   }
+
+  task spin {
+    run while @is_spinning and @pointers.count() == 0
+
+    var last_frame = await Window.next_frame()
+    loop {
+      now = await Window.next_frame()
+
+      // A hidden tab gets no frames, so a long gap counts as a short one.
+      @rotation = @rotation.turned(spin_per_second * min(now - last_frame, 100.0) / 1000.0, 0.0)
+      last_frame = now
+    }
+  }
+
+  fn reset() { (@rotation, @is_spinning) = (Rotation {}, false) }
 
   fn turn(motion: gestures.Motion?, width: F64) {
     step = motion else return
@@ -54,4 +72,11 @@ pub view Turntable() {
       aria-label="{keeper.snail.name()}'s shell"
     />
   </div>
+  <footer>
+    <small>"Drag the shell to turn it."</small>
+    if @rotation != (Rotation {}) { <button class="ghost small" on.click={reset()}>"Reset"</button> }
+    <button class="ghost small" aria-pressed={@is_spinning} on.click={@is_spinning = not @is_spinning}>
+      <Icon name={icons.rotate_3d}/>"Spin"
+    </button>
+  </footer>
 }
