@@ -8,11 +8,11 @@
   --background: light-dark(#fff, #081a21);
   --card: light-dark(#fff, #0f2730);
   --popover: light-dark(#fff, #12303a);
-  --muted: light-dark(#fff, #173640);
-  --secondary: light-dark(#fff, #1c404b);
+  --muted: light-dark(#fff, #15323c);
+  --secondary: light-dark(#fff, #183943);
   --input: light-dark(#666, #7d989e);
   --chart-4: light-dark(#666, #7d989e);
-  --accent: light-dark(#fff, #1c404b);
+  --accent: light-dark(#fff, #183943);
   --border: light-dark(#fff, #24454f);
   --muted-foreground: light-dark(#444, #a2bcc2);
   --radius: 10px;

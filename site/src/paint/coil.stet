@@ -21,9 +21,9 @@ pub fn pose(form: Form) -> Rotation {
 pub fn carrying_pose(form: Form) -> Rotation {
   (spin, tilt, lean) = match form {
     :moon => (0.0, 0.3, -0.55)
-    :turban => (0.5, 1.05, 0.45)
+    :turban => (1.7, 1.2, 0.55)
     :whelk => (0.9, 1.3, 0.9)
-    :cone => (0.2, 1.3, 1.15)
+    :cone => (2.7, 1.3, 1.15)
     :coil => (0.0, 0.0, -0.55)
   }
 

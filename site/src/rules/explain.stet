@@ -1,6 +1,6 @@
 // Says in words why a cell of a shell is on or off.
 import ./genome { Origin }
-import ./row { Cell, Entry, entry_at }
+import ./row { Cell, Entry, Rule, entry_at }
 import ./shell { Shell }
 import ./snail { Egg, name_of }
 
@@ -26,10 +26,13 @@ pub fn source(egg: Egg, origin: Origin) -> Text {
   }
 }
 
-pub fn describe_entry(egg: Egg, entry: Entry) -> Text {
+pub fn describe_effect(rule: Rule, entry: Entry) -> Text {
   above = cells_of(entry).map(state).join("-")
-  below = state(egg.genome.rule.entries[entry])
-  "{above} gives {below}, from {source(egg, egg.genome.origins[entry])}"
+  "{above} gives {state(rule.entries[entry])}"
+}
+
+pub fn describe_entry(egg: Egg, entry: Entry) -> Text {
+  "{describe_effect(egg.genome.rule, entry)}, from {source(egg, egg.genome.origins[entry])}"
 }
 
 // It's none if the shell has no such row.

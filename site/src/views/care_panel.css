@@ -1,4 +1,5 @@
 section { display: grid; gap: 10px }
+h3 { margin-top: 6px }
 .line { display: flex; gap: 8px }
 .line > * { flex: 1; min-width: 0 }
 .cares { display: grid; grid-template-columns: 1fr 1fr; gap: 8px }

@@ -24,7 +24,11 @@ view Swatch(egg: Egg, is_on: Bool) {
 pub view RuleTable(egg: Egg, current: Entry? = none, offered_as: Origin? = none) {
   <div class="entries">
     for entry in reverse 0..entry_count {
-      description = explain.describe_entry(egg, entry)
+      description = if offered_as is none {
+        explain.describe_entry(egg, entry)
+      } else {
+        explain.describe_effect(egg.genome.rule, entry)
+      }
       <div
         class="entry"
         class.current={current == entry}

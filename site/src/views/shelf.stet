@@ -1,4 +1,5 @@
 // A row of snails to choose from.
+import browser
 import ../paint/space { Rotation }
 import ../rules/snail { Snail }
 import ./picture { Picture }
@@ -21,7 +22,13 @@ pub view Shelf(
   is_compact: Bool = false,
   on.choose: Size,
 ) {
-  <div class="shelf" class.compact={is_compact} role="group" aria-label={label}>
+  <div
+    class="shelf"
+    class.compact={is_compact}
+    role="group"
+    aria-label={label}
+    on.mount={center_chosen(element)}
+  >
     for snail in snails.reversed() {
       <button
         class="plain panel"
@@ -40,4 +47,11 @@ pub view Shelf(
       </button>
     }
   </div>
+}
+
+// This scrolls only the shelf, where scroll_into_view would move the whole page too.
+fn center_chosen(shelf: HTMLElement) {
+  chosen = shelf.query_selector("[aria-pressed=true]") else return
+  (outer, inner) = (shelf.get_bounding_client_rect(), chosen.get_bounding_client_rect())
+  shelf.scroll_left = inner.x - outer.x - (outer.width - inner.width) / 2.0
 }

@@ -17,7 +17,7 @@ pub view Strip(edit probe: Place?) {
         role="group"
         aria-label="Pick a cell with the arrow keys"
         on.pointermove={@probe = place_under(event)}
-        on.click={@probe = place_under(event)}
+        on.pointerup={@probe = place_under(event)}
         on.keydown={
           @probe = place_after_key(@probe, event.key) else return
           event.prevent_default()

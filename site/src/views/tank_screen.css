@@ -1,10 +1,20 @@
 .tank {
   display: grid;
-  grid-template: minmax(min(100dvh - 210px, 820px), auto) auto / minmax(0, 1fr) 342px 360px;
+  grid-template: minmax(min(100dvh - 186px, 820px), auto) auto / minmax(0, 1fr) 342px 360px;
   gap: 12px;
 }
 
-.stage { position: relative; overflow: hidden; background: var(--water) }
+/* Shafts of sunlight fan out from above, and fade toward the sand. */
+.stage {
+  position: relative;
+  overflow: hidden;
+  background:
+    radial-gradient(90% 22% at 50% 100%, #b9a67c38, transparent),
+    linear-gradient(transparent 15%, #0f303b 88%),
+    repeating-conic-gradient(at 28% -45%, #c8f7ff00 0deg, #c8f7ff14 3deg, #c8f7ff00 7deg 9deg),
+    var(--water);
+}
+
 hgroup { position: absolute; z-index: 1; inset: 16px 20px auto; pointer-events: none }
 hgroup h2 { font-size: 2rem }
 hgroup p { margin: 0; color: #c3d9dd; font-size: 0.85rem }
@@ -21,5 +31,5 @@ hgroup p { margin: 0; color: #c3d9dd; font-size: 0.85rem }
 }
 
 @media (max-width: 720px) {
-  .tank { grid-template: 400px 260px / minmax(0, 1fr) }
+  .tank { grid-template: 330px 240px / minmax(0, 1fr) }
 }

@@ -43,7 +43,7 @@ view SnailOnShow() {
     if keeper.snail.is_grown() { <GrownPanel/> } else { <CarePanel/> }
     <section class="heredity">
       <h3>"Inherited table {keeper.snail.rule().number()}"</h3>
-      <small class="muted">"Three neighbors decide the cell that grows below them."</small>
+      <small class="muted">"Three neighbors decide the cell below. Dark is on."</small>
       <RuleTable egg={keeper.snail.egg} current={@entry}/>
       <OriginKey egg={keeper.snail.egg}/>
     </section>

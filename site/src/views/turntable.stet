@@ -1,6 +1,6 @@
 // The snail on show, which can be turned by dragging or by the arrow keys.
-import extra/gestures
 import icons { Icon }
+import extra/gestures
 import ../keeper
 import ../paint/space { Rotation }
 import ./picture { Picture }
@@ -74,8 +74,14 @@ pub view Turntable() {
   </div>
   <footer>
     <small>"Drag the shell to turn it."</small>
-    if @rotation != (Rotation {}) { <button class="ghost small" on.click={reset()}>"Reset"</button> }
-    <button class="ghost small" aria-pressed={@is_spinning} on.click={@is_spinning = not @is_spinning}>
+    if @rotation != (Rotation {}) {
+      <button class="ghost small" on.click={reset()}>"Reset"</button>
+    }
+    <button
+      class="ghost small"
+      aria-pressed={@is_spinning}
+      on.click={@is_spinning = not @is_spinning}
+    >
       <Icon name={icons.rotate_3d}/>"Spin"
     </button>
   </footer>
