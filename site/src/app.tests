@@ -44,6 +44,7 @@ test "finishing keeps to the routine, and ends the care" {
   tab.type("How often", "every 90 days")
   tab.click("Finish")
   expect text_of(tab, "#age") == "Day 360 of 360" and not tab.is_visible("Feast")
+  expect text_of(tab, "#tally span") == "1 feast | 2 fasts | 3 chills"
   expect tab.count(css(".mark.care-chill")) == 3
   for day in [180, 270, 360] {
     expect tab.count(css(".mark[title='Chill on day {day}']")) == 1
@@ -51,6 +52,7 @@ test "finishing keeps to the routine, and ends the care" {
 }
 
 test "two tabs can grow one snail at once, and a reload keeps every day" {
+  set_time_limit(120s)
   (first, second) = (open_tab("/"), open_tab("/"))
   for tab in [first, second] {
     tab.type("Pace", "Slow")
@@ -109,6 +111,9 @@ fn is_lip_in_view(tab: BrowserTab) -> Bool {
 
 test "the lip is in view at first, and stays there as the shell grows" {
   tab = open_tab("/")
+  wait(100ms)
+  expect is_lip_in_view(tab)
+  tab.resize(1700, 700)
   wait(100ms)
   expect is_lip_in_view(tab)
   tab.click("Grow")

@@ -18,6 +18,10 @@ pub fn Diary.care_on(self, day: Int) -> Care { @disturbances.get(day) else :graz
 
 pub fn Diary.is_full(self) -> Bool { @age == days_to_grow }
 
+pub fn Diary.days_of(self, care: Care) -> Int {
+  List.filled_by(@age, past => @care_on(past + 1)).count(given => given == care)
+}
+
 // Adds a day, unless the snail is fully grown.
 pub fn Diary.add(edit self, care: Care) {
   claim @age == min(old @age + 1, days_to_grow)

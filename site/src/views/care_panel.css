@@ -19,3 +19,6 @@ h3 { margin-top: 6px }
 .care:hover { background: color-mix(in srgb, var(--care) 20%, transparent) }
 .care b { display: flex; align-items: center; gap: 6px; color: var(--care) }
 .care small { color: var(--muted-foreground); font-size: 0.72rem }
+
+#tally { display: flex; justify-content: space-around; padding-block: 10px; border-block: 1px solid var(--border) }
+#tally span { display: flex; align-items: center; gap: 6px; color: var(--care) }

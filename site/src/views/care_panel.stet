@@ -1,4 +1,4 @@
-// The controls for a snail that's still growing.
+// The controls for a snail that's still growing, and the count of the care that it has had.
 import icons { Icon }
 import ../keeper { Pace }
 import ../rules/care { Care }
@@ -77,4 +77,15 @@ view RoutinePicker() {
       for days in intervals { <option value="{days}">"every {days} days"</option> }
     </select>
   </div>
+}
+
+pub view CareTally() {
+  <p id="tally">
+    for care in Care.all.filter(care => care != :graze) {
+      <span class="care-{care.name}">
+        <CareIcon care={care}/>
+        {keeper.snail.diary.days_of(care).with_noun(care.name, "{care.name}s")}
+      </span>
+    }
+  </p>
 }

@@ -20,7 +20,7 @@ hgroup h2 { font-size: 2rem }
 hgroup p { margin: 0; color: #c3d9dd; font-size: 0.85rem }
 .release { position: absolute; z-index: 1; top: 18px; right: 12px }
 .notes { display: flex; flex-direction: column; gap: 14px; padding: 14px; outline: none }
-.heredity { display: grid; gap: 6px; margin-top: auto }
+.heredity { display: grid; gap: 6px; --cell: clamp(14px, 2.6dvh, min(21px, 5vw)) }
 .age { display: flex; align-items: center; gap: 12px }
 .age h3 { min-width: 7.2rem; font-variant-numeric: tabular-nums }
 .age progress { flex: 1 }

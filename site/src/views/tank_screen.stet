@@ -4,7 +4,7 @@ import widgets/dialog
 import ../keeper
 import ../rules/diary { days_to_grow }
 import ../rules/explain { Place }
-import ./care_panel { CarePanel }
+import ./care_panel { CarePanel, CareTally }
 import ./grown_panel { GrownPanel }
 import ./rule_table { OriginKey, RuleTable }
 import ./shelf { Shelf }
@@ -41,6 +41,7 @@ view SnailOnShow() {
   <div class="panel notes" tabindex="-1">
     <AgeGauge/>
     if keeper.snail.is_grown() { <GrownPanel/> } else { <CarePanel/> }
+    <CareTally/>
     <section class="heredity">
       <h3>"Inherited table {keeper.snail.rule().number()}"</h3>
       <small class="muted">"Three neighbors decide the cell below. Dark is on."</small>
