@@ -38,7 +38,10 @@ pub fn surface(form: Form, rings: Size, sides: Size) -> Tube {
   Tube(:shell, rings, sides, (along, around) => {
     turns = turns_at(form, along)
     (out, up) = outline(form, around)
-    Point(out * (tau * turns).sin(), -out * (tau * turns).cos(), up) * form.swell.pow(-turns)
+
+    // The last few rings close up, so that the tip has no hole.
+    radius = out * (1.0 - ease(along, 0.8, 1.0))
+    Point(radius * (tau * turns).sin(), -radius * (tau * turns).cos(), up) * form.swell.pow(-turns)
   })
 }
 
