@@ -43,6 +43,13 @@ fn judge(rows: [Row]) -> (Int?, Text) {
     }
   }
 
+  // Nor is a repeat ever denied.
+  claim result.0 is not none or every period: Int {
+    every first: Int {
+      every end: Int { not repeats(rows, first, end, period) }
+    }
+  }
+
   found = repeat.find(rows) else return (none, no_repeat)
   motif = if found.period == 1 { "row" } else { "{found.period} rows" }
   (found.period, "Repeats every {motif}, days {found.first} to {found.end - 1}")

@@ -44,5 +44,10 @@ pub fn Routine.care_on(self, day: Int) -> Care {
 
 // Keeps to the routine for this many days, or until the snail is fully grown.
 pub fn Diary.follow(edit self, routine: Routine, days: Int) {
+  claim @age == (old @age + days).clamp(old @age, days_to_grow)
+  claim every day in 0..=@age {
+    @care_on(day) == if day <= old @age { (old self).care_on(day) } else { routine.care_on(day) }
+  }
+
   for _ in 0..days { @add(routine.care_on(@age + 1)) }
 }

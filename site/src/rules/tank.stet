@@ -24,6 +24,7 @@ pub fn Tank.newest(self) -> Snail { @snails[@snails.size - 1] }
 // Returns the hatchling's id.
 pub fn Tank.hatch(edit self, egg: Egg) -> Size {
   claim every snail in old @snails { snail.id != result }
+  claim @newest().id == result and @newest().egg == egg and @newest().diary.age == 0
 
   id = @next_id
   @next_id += 1
