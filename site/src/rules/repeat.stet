@@ -65,6 +65,8 @@ fn find_with_period(rows: [Row], period: Size) -> Repeat? {
     invariant 0 <= start <= at - period
     invariant every done in start + period..at { rows[done] == rows[done - period] }
     invariant start == 0 or rows[start - 1 + period] != rows[start - 1]
+
+    // No repeat in the rows so far is longer than the best.
     invariant every first: Int {
       every end: Int {
         if end <= at and repeats(rows, first, end, period) { end - first <= length(best) }
