@@ -38,3 +38,15 @@ test "a tank reads back as it was saved" {
   _ = tank.hatch(egg_of(tank, 2, 3))
   expect json.try_decode<Tank>(json.encode(tank)) == tank
 }
+
+// The first release saved this. Snail 7 is a child of 1 and of 6, which has been released, and
+// snail 8 is a child of 3 and 7.
+const first_release: [u8] = embed "golden/first_release.json"
+
+// The cells were counted by a separate program, written from README.md.
+test "a tank that the first release saved is still read, and prints the same shells" {
+  tank = json.decode<Tank>(first_release.utf8_lossy())
+  expect tank.snails.map(snail => snail.rule().number()) == [30, 170, 178, 73, 90, 126, 10, 11]
+  expect tank.snails.map(snail => snail.shell().rows.sum(row => row.count(is_on => is_on)))
+    == [12283, 7220, 12395, 10059, 9678, 3271, 1668, 9]
+}
