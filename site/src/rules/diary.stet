@@ -14,7 +14,16 @@ pub Diary is Json
 
 pub fn Diary.new() -> Diary { Diary {} }
 
-pub fn Diary.care_on(self, day: Int) -> Care { @disturbances.get(day) else :graze }
+pub fn Diary.care_on(self, day: Int) -> Care {
+  claim if @disturbances.has(day) { @disturbances.get(day) == result } else { result == :graze }
+
+  @disturbances.get(day) else :graze
+}
+
+// Whether this diary begins with all the days of an earlier one.
+pub spec fn Diary.continues(self, earlier: Diary) -> Bool {
+  @age >= earlier.age and every day in 1..=earlier.age { @care_on(day) == earlier.care_on(day) }
+}
 
 pub fn Diary.is_full(self) -> Bool { @age == days_to_grow }
 

@@ -16,12 +16,17 @@ pub data Rule is Json { entries: [Bool; entry_count] }
 
 // The rule that has this number in Wolfram's scheme, where each entry is one bit.
 pub fn Rule.numbered(number: u8) -> Rule {
+  claim result.number() == number
+
   var entries = [false; entry_count]
   for entry in 0..entry_count { entries[entry] = (number >> entry) & 1 == 1 }
   Rule { entries }
 }
 
 pub fn Rule.number(self) -> Int {
+  claim 0 <= result <= 255
+  claim every entry, is_on in @entries { is_on == ((result >> entry) % 2 == 1) }
+
   var number = 0
   for is_on in reverse @entries { number = number * 2 + bit(is_on) }
   number
@@ -43,10 +48,19 @@ pub fn entry_at(row: Row, cell: Cell) -> Entry {
 }
 
 // Whether the table turns this cell on in the row that follows `before`.
-pub fn Rule.turns_on(self, before: Row, cell: Cell) -> Bool { @entries[entry_at(before, cell)] }
+pub fn Rule.turns_on(self, before: Row, cell: Cell) -> Bool {
+  spec left = if before[if cell == 0 { 71 } else { cell - 1 }] { 4 } else { 0 }
+  spec middle = if before[cell] { 2 } else { 0 }
+  spec right = if before[if cell == 71 { 0 } else { cell + 1 }] { 1 } else { 0 }
+  claim result == @entries[left + middle + right]
+
+  @entries[entry_at(before, cell)]
+}
 
 // The row in which just these cells are on.
 pub fn row_of(cells: [Cell]) -> Row {
+  claim every cell in 0..lip_cells { result[cell] == cells.has(cell) }
+
   var row = [false; lip_cells]
   for cell in cells { row[cell] = true }
   row

@@ -23,7 +23,7 @@ pub fn Shell.new(first_row: Row, rule: Rule, diary: Diary) -> Shell {
 // already printed, whatever care came after it.
 pub proof fn printed_rows_stay(young: Shell, older: Shell, day: Size) {
   require young.rule == older.rule and young.rows[0] == older.rows[0]
-  require day <= young.diary.age <= older.diary.age
+  require day <= young.diary.age and day <= older.diary.age
   require every past in 1..=day { young.diary.care_on(past) == older.diary.care_on(past) }
   claim young.rows[day] == older.rows[day]
 

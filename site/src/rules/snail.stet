@@ -5,7 +5,7 @@ import ./diary { Age, Diary, Routine }
 import ./genome { Genome }
 import ./looks { Looks }
 import ./row { Cell, Rule, lip_cells, row_of }
-import ./shell { Shell }
+import ./shell { Shell, printed_rows_stay }
 
 // A hatchling's first row has up to this many cells on. With few, each has room to spread.
 const most_speckles = 9
@@ -50,15 +50,40 @@ pub fn Snail.descent(self) -> Text {
 
 pub fn Snail.shell(self) -> Shell {
   claim result.rule == @egg.genome.rule and identical(result.diary, @diary)
+  claim result.rows[0] == row_of(@egg.speckles)
 
   Shell(row_of(@egg.speckles), @rule(), @diary)
 }
 
+// Whether this is the same snail as `earlier`, on the same day or a later one.
+pub spec fn Snail.continues(self, earlier: Snail) -> Bool {
+  @id == earlier.id and @egg == earlier.egg and @diary.continues(earlier.diary)
+}
+
+pub proof fn growing_keeps_rows(young: Snail, older: Snail, day: Size) {
+  require older.continues(young) and day <= young.diary.age
+  claim older.shell().rows[day] == young.shell().rows[day]
+
+  printed_rows_stay(young.shell(), older.shell(), day)
+}
+
 // What the egg would print if it did nothing but graze.
 pub fn Egg.preview(self, days: Age) -> Shell {
+  claim result.rule == @genome.rule and result.rows[0] == row_of(@speckles)
+  claim result.diary.age == days and every day in 1..=days { result.diary.care_on(day) == :graze }
+
   var diary = Diary()
   diary.follow(Routine {}, days)
   Shell(row_of(@speckles), @genome.rule, diary)
+}
+
+// A snail prints what its egg showed, for as long as it only grazes.
+pub proof fn preview_comes_true(snail: Snail, days: Age, day: Size) {
+  require day <= days and day <= snail.diary.age
+  require every past in 1..=day { snail.diary.care_on(past) == :graze }
+  claim snail.shell().rows[day] == snail.egg.preview(days).rows[day]
+
+  printed_rows_stay(snail.egg.preview(days), snail.shell(), day)
 }
 
 pub fn lay_egg(mother: Snail, father: Snail, edit rng: Rng) -> Egg {
