@@ -45,6 +45,10 @@ fn follow_routine(days: Int) {
 
 pub fn find(id: Int) -> Snail? { @saved.value.get(id) }
 
+pub fn pair(mother_id: Int, father_id: Int) -> (Snail, Snail) {
+  @saved.value.pair(mother_id, father_id)
+}
+
 pub fn choose(id: Size) {
   if id != @snail.id { pause() }
   @chosen_id = id

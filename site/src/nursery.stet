@@ -9,19 +9,14 @@ var mother_id = 0
 var father_id = 4
 var seed = new_seed()
 
-// If a parent has been released, a wild snail stands in.
-pub live mother = adult(@mother_id, other_than: @father_id)
-pub live father = adult(@father_id, other_than: @mother.id)
+live parents = keeper.pair(@mother_id, @father_id)
+pub live mother = @parents.0
+pub live father = @parents.1
 
 // The eggs are derived from the parents, so they can never be those of another pair.
 pub live clutch = lay_clutch(@mother, @father, @seed)
 
 fn new_seed() -> Int { Random.below(1 << 30) }
-
-fn adult(id: Int, other_than: Int) -> Snail {
-  others = keeper.adults.filter(snail => snail.id != other_than)
-  others.first_where(snail => snail.id == id) else others[0]
-}
 
 fn lay_clutch(mother: Snail, father: Snail, seed: Int) -> List<Egg> {
   var rng = random.new(seed), eggs = List<Egg>()

@@ -37,12 +37,22 @@ fn genome_of(number: u8) -> Genome {
 }
 
 fn snail_of(wild: Wild) -> Snail {
+  claim result.id == Int(wild) and result.diary.age == wild.age
+  claim result.is_wild() and result.egg.generation == 0
+
   var diary = Diary()
   for day in 1..=wild.age { diary.add(care_on(wild, day)) }
   egg = Egg { genome: genome_of(wild.rule), looks: wild.looks, speckles: speckles(wild) }
   Snail { id: Int(wild), egg, diary }
 }
 
-pub fn snails() -> List<Snail> { Wild.all.map(snail_of) }
+pub fn snails() -> List<Snail> {
+  claim result.size == 6 and result[0].is_grown() and result[1].is_grown()
+  claim every at, snail in result {
+    snail.id == at and snail.is_wild() and snail.egg.generation == 0
+  }
+
+  Wild.all.map(snail_of)
+}
 
 expect snails().map(snail => snail.rule().number()) == [30, 170, 178, 73, 90, 126]
