@@ -10,6 +10,7 @@ fn crowded_tank() -> Tank {
   var tank = Tank(), rng = random.new(3)
   for born in 1..=94 {
     id = tank.hatch(lay_egg(tank.snails[born % 5], tank.newest(), edit rng))
+      else panic("its parents are here")
     tank.follow(id, Routine { care: :chill }, if born < 94 { 360 } else { 300 })
   }
 

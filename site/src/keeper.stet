@@ -65,9 +65,12 @@ pub fn give(care: Care) {
   @saved.change(tank => tank.care_for(id, care))
 }
 
-pub fn hatch(egg: Egg) {
-  choose(@saved.change(tank => tank.hatch(egg)))
+// Returns false if a parent has gone, as when another tab has only just released it.
+pub fn hatch(egg: Egg) -> Bool {
+  id = @saved.change(tank => tank.hatch(egg)) else return false
+  choose(id)
   grow()
+  true
 }
 
 pub fn release(id: Int) { @saved.change(tank => tank.release(id)) }

@@ -1,5 +1,7 @@
+import json
 import test_tabs { BrowserTab, css, open_tab, wait }
 import ./helpers { text_of }
+import ./rules/tank { Tank }
 
 with test_tabs
 
@@ -48,6 +50,30 @@ test "a saved tank whose pedigree is false is refused, and the person is told" {
   tab.store(:local, "tank", saved.replace(`["mother",`, `["mutation",`))
   tab.reload()
   expect tab.is_visible(warning) and text_of(tab, "#age") == "Day 150 of 360"
+}
+
+test "a saved snail that names another mother is refused, and what was saved is set aside" {
+  tab = with_hatchling()
+  tab.click("Pause")
+  saved = tab.stored(:local, "tank") else panic("the tank is saved")
+  forged = saved.replace(`"parents":{"mother":0,`, `"parents":{"mother":1,`)
+  tab.store(:local, "tank", forged)
+  tab.reload()
+  expect tab.is_visible("Your saved tank couldn't be read, so this is a new one.")
+  tab.click("Graze")
+  expect text_of(tab, ".stage h2") == "Pip" and tab.stored(:local, "tank.unread") == forged
+}
+
+test "an egg doesn't hatch once another tab has released its mother" {
+  tab = with_hatchling()
+  for step in ["Finish", "Breed from Winkle"] { tab.click(step) }
+  var tank = json.decode<Tank>(tab.stored(:local, "tank") else panic("the tank is saved"))
+  tank.release(6)
+  tab.store(:local, "tank", json.encode(tank), is_heard: false)
+  tab.click("Hatch: egg 1")
+  expect tab.is_visible("That egg can't hatch, since one of its parents has left the tank.")
+  tab.click("Hatch: egg 1")
+  expect text_of(tab, ".stage h2, #descent") == "Nerita | Generation 1, from Tamsin and Damson"
 }
 
 test "a snail goes on growing when the browser can't save it" {

@@ -67,6 +67,26 @@ pub proof fn growing_keeps_rows(young: Snail, older: Snail, day: Size) {
   printed_rows_stay(young.shell(), older.shell(), day)
 }
 
+// Whether the egg has this table for the snail with this id, wherever it names that as a parent.
+pub spec fn Egg.agrees_on(self, id: Size, rule: Rule) -> Bool {
+  parents = @parents else return true
+  (parents.mother != id or @genome.mother == rule)
+    and (parents.father != id or @genome.father == rule)
+}
+
+// A snail hatches after both of its parents, so it's never its own ancestor.
+pub fn Snail.follows_parents(self) -> Bool {
+  parents = @egg.parents else return @egg.generation == 0
+  parents.mother < @id and parents.father < @id and @egg.generation <= @id
+}
+
+pub fn Egg.is_child_of(self, mother: Snail, father: Snail) -> Bool {
+  @parents == (Parents { mother: mother.id, father: father.id })
+    and @genome.mother == mother.rule()
+    and @genome.father == father.rule()
+    and @generation == max(mother.egg.generation, father.egg.generation) + 1
+}
+
 // What the egg would print if it did nothing but graze.
 pub fn Egg.preview(self, days: Age) -> Shell {
   claim result.rule == @genome.rule and result.rows[0] == row_of(@speckles)
@@ -90,6 +110,7 @@ pub fn lay_egg(mother: Snail, father: Snail, edit rng: Rng) -> Egg {
   claim result.parents == Parents { mother: mother.id, father: father.id }
   claim result.genome.mother == mother.egg.genome.rule
   claim result.genome.father == father.egg.genome.rule
+  claim result.is_child_of(mother, father)
 
   var speckles = List<Cell>()
   for _ in 0..rng.between(2, most_speckles) { speckles.push(rng.below(lip_cells)) }

@@ -2,29 +2,53 @@
 import json { Json }
 import ./care { Care }
 import ./diary { Diary, Routine }
+import ./register { are_in_order, has_true_pedigrees, has_wild_pair }
+import ./row { Entry }
 import ./snail { Egg, Snail }
 import ./wild
 
 // An id is never used again, even after its snail has been released.
 pub type Tank { pub readonly snails: List<Snail>, next_id: Size }
   claim every snail in @snails { snail.id < @next_id }
-  // The snails are in the order that they hatched, so no two share an id.
-  claim every at in 1..@snails.size { @snails[at - 1].id < @snails[at].id }
-  // There's always a pair to cross.
-  claim @snails.size >= 2 and every at in 0..2 { @snails[at].is_wild() and @snails[at].is_grown() }
+  claim are_in_order(@snails)
+  claim has_wild_pair(@snails)
+  claim has_true_pedigrees(@snails)
 
 pub Tank is Json
+
+// A tank as it's saved, which may have been changed by hand since.
+pub data SavedTank is Json { snails: List<Snail>, next_id: Size }
+
+pub Tank is StandIn {
+  fn stand_in(self) -> SavedTank { SavedTank { snails: @snails, next_id: @next_id } }
+
+  fn from_stand_in(take saved: SavedTank) -> Tank? {
+    SavedTank { snails, next_id } = take saved
+    if snails.any(snail => snail.id >= next_id) or not register.is_sound(snails) { return none }
+    Tank { snails, next_id }
+  }
+}
+
+// The check on reading never turns away a tank that the page saved.
+pub proof fn saved_tank_is_accepted(tank: Tank) {
+  claim Tank.from_stand_in(tank.stand_in()) == tank
+}
+
+// No entry is credited to a parent that lacks it, or called a mutation when a parent has it.
+pub proof fn entries_are_inherited(tank: Tank, child: Snail, parent: Snail, entry: Entry) {
+  require tank.snails.has(child) and tank.snails.has(parent)
+
+  spec origin = child.egg.genome.origins[entry]
+  spec is_shared = child.egg.genome.rule.entries[entry] == parent.egg.genome.rule.entries[entry]
+  spec is_mother = child.egg.parents?.mother == parent.id
+  spec is_father = child.egg.parents?.father == parent.id
+  claim if (is_mother and origin == :mother) or (is_father and origin == :father) { is_shared }
+  claim if (is_mother or is_father) and origin == :mutation { not is_shared }
+}
 
 pub fn Tank.new() -> Tank {
   snails = wild.snails()
   Tank { next_id: snails.size, snails }
-}
-
-// The type's claim compares only neighbors, since it's tested each time that a tank is read.
-pub proof fn ids_rise(tank: Tank) {
-  claim every later, snail in tank.snails {
-    every earlier in 0..later { tank.snails[earlier].id < snail.id }
-  }
 }
 
 pub fn Tank.get(self, id: Int) -> Snail? {
@@ -33,7 +57,6 @@ pub fn Tank.get(self, id: Int) -> Snail? {
     if snail.id == id { result == snail }
   }
 
-  proof ids_rise(self)
   @snails.first_where(snail => snail.id == id)
 }
 
@@ -61,11 +84,27 @@ fn Tank.adult(self, id: Int, other_than: Int) -> Snail {
   @snails[if @snails[0].id == other_than { 1 } else { 0 }]
 }
 
-// Returns the hatchling's id.
-pub fn Tank.hatch(edit self, egg: Egg) -> Size {
-  claim every snail in old @snails { snail.id != result }
-  claim @newest().id == result and @newest().egg == egg and @newest().diary.age == 0
+fn Tank.has_parents_of(self, egg: Egg) -> Bool {
+  claim result == any mother in @snails {
+    any father in @snails { egg.is_child_of(mother, father) }
+  }
 
+  parents = egg.parents else return false
+  mother = @get(parents.mother) else return false
+  father = @get(parents.father) else return false
+  egg.is_child_of(mother, father)
+}
+
+// Returns the hatchling's id, or none if the egg isn't from two snails that are in the tank.
+pub fn Tank.hatch(edit self, egg: Egg) -> Size? {
+  claim (result is not none) == (old self).has_parents_of(egg)
+  claim if result is none { identical(self, old self) }
+  claim every snail in old @snails { snail.id != result }
+  claim if result is some(id) {
+    @newest().id == id and @newest().egg == egg and @newest().diary.age == 0
+  }
+
+  if not @has_parents_of(egg) { return none }
   id = @next_id
   @next_id += 1
   @snails.push(Snail { id, egg, diary: Diary() })

@@ -1,5 +1,7 @@
 import random
-import ./snail { lay_egg, name_of }
+import ./genome { Genome }
+import ./row { Rule }
+import ./snail { Parents, lay_egg, name_of }
 
 fn egg_of(tank: Tank, mother: Size, father: Size) -> Egg {
   var rng = random.new(7)
@@ -8,14 +10,31 @@ fn egg_of(tank: Tank, mother: Size, father: Size) -> Egg {
 
 test "a hatchling is a generation on from its later parent" {
   var tank = Tank()
-  id = tank.hatch(egg_of(tank, 0, 1))
+  id = tank.hatch(egg_of(tank, 0, 1)) else panic("its parents are here")
   expect tank.get(id)?.egg.generation == 1
   expect egg_of(tank, 0, 6).generation == 2
 }
 
+// A table that's all the mother's, from parents with these tables.
+fn genome_from(mother: u8, father: u8) -> Genome {
+  Genome(Rule.numbered(mother), Rule.numbered(father), [:mother; 8])
+}
+
+test "an egg hatches only with the tables of the parents that it names" {
+  var tank = Tank()
+  egg = egg_of(tank, 0, 4)
+  for (mother, father) in [(u8(110), u8(90)), (30, 110), (90, 30)] {
+    expect tank.hatch(Egg { ..egg, genome: genome_from(mother, father) }) is none
+  }
+
+  expect tank.hatch(Egg { ..egg, parents: none }) is none
+  expect tank == Tank()
+  expect tank.hatch(Egg { ..egg, genome: genome_from(30, 90) }) == 6
+}
+
 test "care reaches only the snail that it's for" {
   var tank = Tank()
-  id = tank.hatch(egg_of(tank, 0, 1))
+  id = tank.hatch(egg_of(tank, 0, 1)) else panic("its parents are here")
   tank.care_for(id, :fast)
   tank.follow(id, Routine {}, 9)
   tank.care_for(99, :fast)
@@ -25,7 +44,7 @@ test "care reaches only the snail that it's for" {
 test "wild snails stay, and a released snail's name isn't given again" {
   var tank = Tank()
   egg = egg_of(tank, 0, 1)
-  first = tank.hatch(egg)
+  first = tank.hatch(egg) else panic("its parents are here")
   tank.release(first)
   tank.release(0)
   _ = tank.hatch(egg)
@@ -57,13 +76,11 @@ test "a tank that the first release saved is still read, and prints the same she
   expect tank.snails.map(snail => snail.rule().number()) == [30, 170, 178, 73, 90, 126, 10, 11]
   expect tank.snails.map(snail => snail.shell().rows.sum(row => row.count(is_on => is_on)))
     == [12283, 7220, 12395, 10059, 9678, 3271, 1668, 9]
+  expect json.encode(tank) == first_release.utf8_lossy().replace("\n", "")
 }
 
-// A saved tank as someone might write it by hand, with none of a Tank's claims.
-data Handwritten is Json { snails: List<Snail>, next_id: Size }
-
-fn is_read_after(tamper: fn(edit Handwritten)) -> Bool {
-  var saved = json.decode<Handwritten>(first_release.utf8_lossy())
+fn is_read_after(tamper: fn(edit SavedTank)) -> Bool {
+  var saved = json.decode<SavedTank>(first_release.utf8_lossy())
   tamper(edit saved)
   json.try_decode<Tank>(json.encode(saved)) is not none
 }
@@ -82,4 +99,35 @@ test "a saved tank can't give an id twice, now or later, or have them out of ord
   expect not is_read_after((edit saved) => saved.snails[5].id = 0)
   expect not is_read_after((edit saved) => saved.next_id = 8)
   expect not is_read_after((edit saved) => saved.snails.swap(6, 7))
+}
+
+// Whether the tank is read once its newest snail names these parents, and has this genome.
+fn is_read_with(mother: Size, father: Size, genome: Genome) -> Bool {
+  is_read_after((edit saved) => {
+    saved.snails[7].egg.parents = Parents { mother, father }
+    saved.snails[7].egg.genome = genome
+  })
+}
+
+test "a saved snail has to record the tables of the parents that it names" {
+  expect is_read_with(0, 4, genome_from(30, 90))
+  expect not is_read_with(0, 4, genome_from(110, 110))
+  expect not is_read_with(0, 4, genome_from(110, 90))
+  expect not is_read_with(0, 4, genome_from(30, 110))
+  expect not is_read_with(0, 4, genome_from(90, 30))
+}
+
+test "when one parent has been released, the other is still checked" {
+  expect is_read_with(6, 4, genome_from(26, 90))
+  expect not is_read_with(6, 4, genome_from(26, 110))
+}
+
+test "a saved snail can't descend from itself, or from one that hasn't hatched" {
+  expect not is_read_with(8, 4, genome_from(110, 90))
+  expect not is_read_with(0, 9, genome_from(30, 110))
+}
+
+test "a saved generation can't be so high that a child's would overflow" {
+  at = each(0, 6)
+  expect not is_read_after((edit saved) => saved.snails[at].egg.generation = 1 << 56)
 }

@@ -1,5 +1,6 @@
 // The screen on which two snails are crossed, and an egg is picked.
 import icons { Icon }
+import widgets/toasts
 import ../keeper
 import ../nursery
 import ../rules/genome { Origin }
@@ -59,8 +60,11 @@ view EggCard(egg: Egg, number: Int) {
   live verb = if keeper.snails.any(snail => snail.egg == egg) { "Hatch a twin" } else { "Hatch" }
 
   fn hatch() {
-    keeper.hatch(egg)
-    screens.jump_to(:tank)
+    if keeper.hatch(egg) {
+      screens.jump_to(:tank)
+    } else {
+      toasts.show("That egg can't hatch, since one of its parents has left the tank.", kind: :error)
+    }
   }
 
   <li class="panel egg">
