@@ -4,7 +4,7 @@ import ./care { Care }
 import ./diary { Diary, Routine }
 import ./register { are_in_order, has_true_pedigrees, has_wild_pair }
 import ./row { Entry }
-import ./snail { Egg, Snail }
+import ./snail { Egg, Snail, growing_keeps_rows }
 import ./wild
 
 // An id is never used again, even after its snail has been released.
@@ -13,6 +13,12 @@ pub type Tank { pub readonly snails: List<Snail>, next_id: Size }
   claim are_in_order(@snails)
   claim has_wild_pair(@snails)
   claim has_true_pedigrees(@snails)
+  // Nothing changes a snail's egg or a day that has passed, or brings back an old id.
+  claim every method { @continues(old self) }
+  // Only a release takes a snail away.
+  claim every method except [release] {
+    @snails.size >= old @snails.size and every at, was in old @snails { @snails[at].id == was.id }
+  }
 
 pub Tank is Json
 
@@ -44,6 +50,27 @@ pub proof fn entries_are_inherited(tank: Tank, child: Snail, parent: Snail, entr
   spec is_father = child.egg.parents?.father == parent.id
   claim if (is_mother and origin == :mother) or (is_father and origin == :father) { is_shared }
   claim if (is_mother or is_father) and origin == :mutation { not is_shared }
+}
+
+// Whether each snail is one from the earlier tank, perhaps older, or has an id that's new since.
+pub spec fn Tank.continues(self, earlier: Tank) -> Bool {
+  @next_id >= earlier.next_id and every snail in @snails {
+    snail.id >= earlier.next_id or any was in earlier.snails { snail.continues(was) }
+  }
+}
+
+// What holds over one action holds over any number of them.
+pub proof fn continuing_carries_on(first: Tank, second: Tank, third: Tank) {
+  require second.continues(first) and third.continues(second)
+  claim third.continues(first)
+}
+
+pub proof fn no_row_is_repainted(earlier: Tank, later: Tank, was: Snail, now: Snail, day: Size) {
+  require later.continues(earlier) and earlier.snails.has(was) and later.snails.has(now)
+  require now.id == was.id and day <= was.diary.age
+  claim day <= now.diary.age and now.shell().rows[day] == was.shell().rows[day]
+
+  growing_keeps_rows(was, now, day)
 }
 
 pub fn Tank.new() -> Tank {
@@ -99,6 +126,7 @@ fn Tank.has_parents_of(self, egg: Egg) -> Bool {
 pub fn Tank.hatch(edit self, egg: Egg) -> Size? {
   claim (result is not none) == (old self).has_parents_of(egg)
   claim if result is none { identical(self, old self) }
+  claim result is none or identical(@snails, old @snails + [@newest()])
   claim every snail in old @snails { snail.id != result }
   claim if result is some(id) {
     @newest().id == id and @newest().egg == egg and @newest().diary.age == 0
@@ -111,18 +139,48 @@ pub fn Tank.hatch(edit self, egg: Egg) -> Size? {
   id
 }
 
+spec fn are_others_untouched(before: [Snail], after: [Snail], id: Int) -> Bool {
+  after.size == before.size
+    and every at, was in before { was.id == id or identical(after[at], was) }
+}
+
 // Gives one snail one day of care.
 pub fn Tank.care_for(edit self, id: Int, care: Care) {
+  claim are_others_untouched(old @snails, @snails, id)
+  claim every at, was in old @snails {
+    if was.id == id and was.diary.age < 360 {
+      @snails[at].diary.age == was.diary.age + 1
+        and @snails[at].diary.care_on(was.diary.age + 1) == care
+    }
+  }
+
   at = @snails.find_where(snail => snail.id == id) else return
   @snails[at].diary.add(care)
 }
 
 pub fn Tank.follow(edit self, id: Int, routine: Routine, days: Int) {
+  claim are_others_untouched(old @snails, @snails, id)
+  claim every at, was in old @snails {
+    if was.id == id {
+      diary = @snails[at].diary
+      diary.age == (was.diary.age + days).clamp(was.diary.age, 360)
+        and every day in was.diary.age + 1..=diary.age {
+          diary.care_on(day) == if day % routine.interval == 0 { routine.care } else { :graze }
+        }
+    }
+  }
+
   at = @snails.find_where(snail => snail.id == id) else return
   @snails[at].diary.follow(routine, days)
 }
 
 // The wild snails stay, so that there's always a pair to cross.
 pub fn Tank.release(edit self, id: Int) {
+  claim every was in old @snails {
+    @snails.has(was) == (was.id != id or was.egg.parents is none)
+  }
+
+  claim every snail in @snails { (old @snails).has(snail) }
+
   @snails.retain(snail => snail.id != id or snail.is_wild())
 }

@@ -60,6 +60,53 @@ test "a wild snail stands in for a parent that's missing, young or chosen twice"
     == [(3, 2), (0, 4), (1, 0), (0, 1), (0, 2)]
 }
 
+// These reach a wild snail that's grown, one that isn't, a few hatchlings and some that are
+// missing.
+type SomeId = Int where 4 <= it <= 8
+type Step = breed(SomeId, SomeId) | tend(SomeId, Care) | finish(SomeId, Routine) | release(SomeId)
+type Steps = List<Step> where it.size <= 24
+
+test "a tank agrees with plain lists of care, and is read back after every step" (
+  steps: Steps,
+  seed: u8,
+) {
+  var tank = Tank(), rng = random.new(seed)
+  var lives: List<List<Care>?> = tank.snails.map(snail => some(days_of(snail)))
+  for step in steps {
+    match step {
+      :breed(mother_id, father_id) => {
+        (mother, father) = tank.pair(mother_id, father_id)
+        egg = lay_egg(mother, father, edit rng)
+        expect tank.hatch(egg) == lives.size
+        lives.push(List<Care>())
+      }
+      :tend(id, care) => {
+        tank.care_for(id, care)
+        if id < lives.size and edit lives[id] is some(life) and life.size < 360 { life.push(care) }
+      }
+      :finish(id, routine) => {
+        tank.follow(id, routine, 360)
+        if id < lives.size and edit lives[id] is some(life) {
+          for day in life.size + 1..=360 {
+            life.push(if day % routine.interval == 0 { routine.care } else { :graze })
+          }
+        }
+      }
+      :release(id) => {
+        tank.release(id)
+        if 6 <= id < lives.size { lives[id] = none }
+      }
+    }
+
+    expect List.filled_by(lives.size, id => tank.get(id).map(days_of)) == lives
+    expect json.try_decode<Tank>(json.encode(tank)) == tank
+  }
+}
+
+fn days_of(snail: Snail) -> List<Care> {
+  List.filled_by(snail.diary.age, past => snail.diary.care_on(past + 1))
+}
+
 test "a tank reads back as it was saved" {
   var tank = Tank()
   _ = tank.hatch(egg_of(tank, 2, 3))
