@@ -1,7 +1,7 @@
 // What the catalog says about a finished shell.
 import fields
 import ./family { Family, classify }
-import ./repeat { repeats }
+import ./repeat { is_best, never_repeats }
 import ./row { Row }
 import ./snail { Snail }
 
@@ -19,7 +19,27 @@ pub data Listing {
 
 pub Listing is fields.Fields
 
+// A pattern is named as repeating only if it really does, with that period and on just the days
+// that are shown. Nor is a repeat ever denied.
+spec fn is_true_of(rows: [Row], period: Int?, verdict: Str) -> Bool {
+  size = period else return verdict == "No repeat found" and never_repeats(rows)
+  any first: Size {
+    any last: Size {
+      is_best(rows, first, last + 1, size)
+        and if size == 1 {
+          verdict == "Repeats every row, days {first} to {last}"
+        } else {
+          verdict == "Repeats every {size} rows, days {first} to {last}"
+        }
+    }
+  }
+}
+
 pub fn listing_of(snail: Snail) -> Listing {
+  claim is_true_of(snail.shell().rows, result.period, result.verdict)
+  claim result.id == snail.id and result.name == snail.name()
+  claim result.rule == snail.egg.genome.rule.number() and result.generation == snail.egg.generation
+
   rows = snail.shell().rows
   (period, verdict) = judge(rows)
   Listing {
@@ -35,20 +55,7 @@ pub fn listing_of(snail: Snail) -> Listing {
 
 // Returns the period, if the rows repeat, and the words for that.
 fn judge(rows: [Row]) -> (Int?, Text) {
-  // A pattern is named as repeating only if it really does.
-  claim result.0 is not none or result.1 == "No repeat found"
-  claim if result.0 is some(period) {
-    any first: Int {
-      any end: Int { repeats(rows, first, end, period) }
-    }
-  }
-
-  // Nor is a repeat ever denied.
-  claim result.0 is not none or every period: Int {
-    every first: Int {
-      every end: Int { not repeats(rows, first, end, period) }
-    }
-  }
+  claim is_true_of(rows, result.0, result.1)
 
   found = repeat.find(rows) else return (none, no_repeat)
   motif = if found.period == 1 { "row" } else { "{found.period} rows" }

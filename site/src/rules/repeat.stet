@@ -21,26 +21,57 @@ pub spec fn repeats(rows: [Row], first: Int, end: Int, period: Int) -> Bool {
     and every at in first + period..end { rows[at] == rows[at - period] }
 }
 
+pub spec fn never_repeats(rows: [Row]) -> Bool {
+  every period: Int {
+    every first: Int {
+      every end: Int { not repeats(rows, first, end, period) }
+    }
+  }
+}
+
+// The best repeat is the longest. Of several as long, it has the shortest period, and of those it
+// comes first.
+pub spec fn is_best(rows: [Row], first: Int, end: Int, period: Int) -> Bool {
+  repeats(rows, first, end, period) and every other_period: Int {
+    every other_first: Int {
+      every other_end: Int {
+        if repeats(rows, other_first, other_end, other_period)
+            and other_end - other_first >= end - first {
+          other_end - other_first == end - first
+            and (period < other_period or (period == other_period and first <= other_first))
+        }
+      }
+    }
+  }
+}
+
 fn length(repeat: Repeat?) -> Int {
   found = repeat else return 0
   found.end - found.first
 }
 
-// Returns the longest stretch that repeats. Of several as long, it takes the shortest period.
 pub fn find(rows: [Row]) -> Repeat? {
-  claim if result is some(found) { repeats(rows, found.first, found.end, found.period) }
-
-  // No repeat is missed, and none is longer.
-  claim every period: Int {
-    every first: Int {
-      every end: Int {
-        if repeats(rows, first, end, period) { end - first <= length(result) }
-      }
-    }
+  claim if result is some(found) {
+    is_best(rows, found.first, found.end, found.period)
+  } else {
+    never_repeats(rows)
   }
 
   var best: Repeat? = none
   for period in 1..=rows.size / 2 {
+    // No repeat with a period that's been tried beats the best.
+    invariant if best is some(found) {
+      found.period < period and repeats(rows, found.first, found.end, found.period)
+    }
+
+    invariant every tried in 1..period {
+      every first: Int {
+        every end: Int {
+          if repeats(rows, first, end, tried) { is_as_good(best, first, end, tried) }
+        }
+      }
+    }
+
     candidate = find_with_period(rows, period)
     if length(candidate) > length(best) { best = candidate }
     if length(best) == rows.size { break }
@@ -49,12 +80,23 @@ pub fn find(rows: [Row]) -> Repeat? {
   best
 }
 
+// Whether `best` is as good as another stretch, in the order that is_best uses.
+spec fn is_as_good(best: Repeat?, first: Int, end: Int, period: Int) -> Bool {
+  found = best else return false
+  if found.end - found.first != end - first { return found.end - found.first > end - first }
+  if found.period != period { return found.period < period }
+  found.first <= first
+}
+
 fn find_with_period(rows: [Row], period: Size) -> Repeat? {
   require period >= 1
-  claim if result is some(found) { repeats(rows, found.first, found.end, found.period) }
+  claim if result is some(found) {
+    found.period == period and repeats(rows, found.first, found.end, period)
+  }
+
   claim every first: Int {
     every end: Int {
-      if repeats(rows, first, end, period) { end - first <= length(result) }
+      if repeats(rows, first, end, period) { is_as_good(result, first, end, period) }
     }
   }
 
@@ -66,10 +108,11 @@ fn find_with_period(rows: [Row], period: Size) -> Repeat? {
     invariant every done in start + period..at { rows[done] == rows[done - period] }
     invariant start == 0 or rows[start - 1 + period] != rows[start - 1]
 
-    // No repeat in the rows so far is longer than the best.
+    // No repeat in the rows so far beats the best.
+    invariant if best is some(found) { found.first <= start }
     invariant every first: Int {
       every end: Int {
-        if end <= at and repeats(rows, first, end, period) { end - first <= length(best) }
+        if end <= at and repeats(rows, first, end, period) { is_as_good(best, first, end, period) }
       }
     }
 

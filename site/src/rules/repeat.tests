@@ -27,3 +27,14 @@ test "one wrong cell breaks a repeat, and the longer side is named" {
   rows[135][71] = true
   expect find(rows) == Repeat { first: 0, end: 70, period: 3 }
 }
+
+test "of two repeats as long, the shorter period wins, wherever it is" {
+  expect find(dots(120, at => if at < 60 { at % 3 } else { 10 + at % 2 }))
+    == Repeat { first: 60, end: 120, period: 2 }
+  expect find(dots(120, at => if at < 60 { at % 2 } else { 10 + at % 3 }))
+    == Repeat { first: 0, end: 60, period: 2 }
+}
+
+test "of two repeats with one length and period, the earlier wins" {
+  expect find(dots(120, at => at / 60 * 10 + at % 2)) == Repeat { first: 0, end: 60, period: 2 }
+}
