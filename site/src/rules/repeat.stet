@@ -8,9 +8,6 @@ pub const fewest_rows = 60
 // Other files can't make a Repeat, so the only way to get one is to find it.
 pub type Repeat { pub readonly first: Size, pub readonly end: Size, pub readonly period: Size }
 
-// One period of the rows in which this was found.
-pub fn Repeat.motif(self, rows: [Row]) -> List<Row> { rows[@first..@first + @period] }
-
 // The whole motif has to be there at least twice.
 pub spec fn repeats(rows: [Row], first: Int, end: Int, period: Int) -> Bool {
   period >= 1
@@ -124,4 +121,33 @@ fn find_with_period(rows: [Row], period: Size) -> Repeat? {
   }
 
   best
+}
+
+// One period of the best repeat, which gives all of that repeat's rows when it's tiled.
+pub fn motif_of(rows: [Row]) -> List<Row>? {
+  claim if find(rows) is some(found) {
+    result is some(motif)
+      and motif.size == found.period
+      and every at in 0..found.end - found.first {
+        motif[at % motif.size] == rows[found.first + at]
+      }
+  } else {
+    result is none
+  }
+
+  found = try find(rows)
+  prove every at in 0..found.end - found.first {
+    rows[found.first + at % found.period] == rows[found.first + at]
+  } by {
+    comes_round(rows, found, at)
+  }
+
+  rows[found.first..found.first + found.period]
+}
+
+proof fn comes_round(rows: [Row], found: Repeat, at: Size) {
+  require repeats(rows, found.first, found.end, found.period) and at < found.end - found.first
+  claim rows[found.first + at % found.period] == rows[found.first + at]
+
+  if at >= found.period { comes_round(rows, found, at - found.period) }
 }

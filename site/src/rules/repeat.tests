@@ -38,3 +38,8 @@ test "of two repeats as long, the shorter period wins, wherever it is" {
 test "of two repeats with one length and period, the earlier wins" {
   expect find(dots(120, at => at / 60 * 10 + at % 2)) == Repeat { first: 0, end: 60, period: 2 }
 }
+
+test "a motif begins where its repeat does" {
+  expect motif_of(dots(100, at => if at < 4 { 71 } else { at % 3 })) == dots(3, at => (at + 1) % 3)
+  expect motif_of(dots(59, _ => 0)) is none
+}

@@ -13,7 +13,7 @@ pub view WallpaperDialog(snail: Snail, on.close) {
   var is_repeat_only = false
 
   live rows = snail.shell().rows
-  live motif = repeat.find(@rows).map(found => found.motif(@rows))
+  live motif = repeat.motif_of(@rows)
   live tile = if @is_repeat_only and @motif is some(motif) { motif } else { @rows }
 
   <dialog.Dialog class="wallpaper" aria-label="Wallpaper" on.close={on.close()}>
