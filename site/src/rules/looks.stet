@@ -51,5 +51,7 @@ pub fn mix(mother: Looks, father: Looks, edit rng: Rng) -> Looks {
 pub fn Looks.description(self) -> Text { "{@form.name} shell, {@pigment.name} on {@ground.name}" }
 
 pub fn Looks.rgb(self, is_on: Bool) -> u32 {
+  claim (result == @pigment.rgb) == is_on and (result == @ground.rgb) != is_on
+
   if is_on { @pigment.rgb } else { @ground.rgb }
 }
