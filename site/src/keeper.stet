@@ -13,13 +13,14 @@ pub table Pace | label: Str | day_length: Duration {
 
 live saved = storage.slot("tank", Tank())
 pub live is_save_unreadable = @saved.is_unreadable
-pub live snails = @saved.value.snails
+pub live tank = @saved.value
+pub live snails = @tank.snails
 pub live adults = @snails.filter(snail => snail.is_grown())
 
-var chosen_id = @saved.value.newest().id
+var chosen_id = @tank.newest().id
 
 // The chosen snail may have been released, here or in another tab.
-pub live snail = @saved.value.get(@chosen_id) else @saved.value.newest()
+pub live snail = @tank.get(@chosen_id) else @tank.newest()
 pub live shell = @snail.shell()
 
 // Time passes only for the snail that it was started for, and only while that one is on show.
@@ -43,11 +44,7 @@ fn follow_routine(days: Int) {
   @saved.change(tank => tank.follow(id, orders, days))
 }
 
-pub fn find(id: Int) -> Snail? { @saved.value.get(id) }
-
-pub fn pair(mother_id: Int, father_id: Int) -> (Snail, Snail) {
-  @saved.value.pair(mother_id, father_id)
-}
+pub fn find(id: Int) -> Snail? { @tank.get(id) }
 
 pub fn choose(id: Size) {
   if id != @snail.id { pause() }

@@ -1,28 +1,18 @@
 // The pair that's being crossed, and their eggs.
-import random
 import ./keeper
-import ./rules/snail { Egg, Snail, lay_egg }
-
-const clutch_size = 6
 
 var mother_id = 0
 var father_id = 4
 var seed = new_seed()
 
-live parents = keeper.pair(@mother_id, @father_id)
+live parents = keeper.tank.pair(@mother_id, @father_id)
 pub live mother = @parents.0
 pub live father = @parents.1
 
 // The eggs are derived from the parents, so they can never be those of another pair.
-pub live clutch = lay_clutch(@mother, @father, @seed)
+pub live clutch = keeper.tank.lay_clutch(@mother_id, @father_id, @seed)
 
 fn new_seed() -> Int { Random.below(1 << 30) }
-
-fn lay_clutch(mother: Snail, father: Snail, seed: Int) -> List<Egg> {
-  var rng = random.new(seed), eggs = List<Egg>()
-  for _ in 0..clutch_size { eggs.push(lay_egg(mother, father, edit rng)) }
-  eggs
-}
 
 pub fn lay_again() { @seed = new_seed() }
 

@@ -1,11 +1,14 @@
 // All the snails that someone has. This is what the page saves.
 import json { Json }
+import random
 import ./care { Care }
 import ./diary { Diary, Routine }
 import ./register { are_in_order, has_true_pedigrees, has_wild_pair }
 import ./row { Entry }
-import ./snail { Egg, Snail, growing_keeps_rows }
+import ./snail { Egg, Snail, growing_keeps_rows, lay_egg }
 import ./wild
+
+const clutch_size = 6
 
 // An id is never used again, even after its snail has been released.
 pub type Tank { pub readonly snails: List<Snail>, next_id: Size }
@@ -109,6 +112,21 @@ pub fn Tank.pair(self, mother_id: Int, father_id: Int) -> (Snail, Snail) {
 fn Tank.adult(self, id: Int, other_than: Int) -> Snail {
   if id != other_than and @get(id) is some(snail) and snail.is_grown() { return snail }
   @snails[if @snails[0].id == other_than { 1 } else { 0 }]
+}
+
+// The eggs of the pair with these ids, each of which can hatch here.
+pub fn Tank.lay_clutch(self, mother_id: Int, father_id: Int, seed: Int) -> List<Egg> {
+  claim never panics
+  spec parents = @pair(mother_id, father_id)
+  claim result.size == 6
+  claim every egg in result {
+    egg.is_child_of(parents.0, parents.1) and @has_parents_of(egg)
+  }
+
+  (mother, father) = @pair(mother_id, father_id)
+  var rng = random.new(seed), eggs = List<Egg>()
+  for _ in 0..clutch_size { eggs.push(lay_egg(mother, father, edit rng)) }
+  eggs
 }
 
 fn Tank.has_parents_of(self, egg: Egg) -> Bool {

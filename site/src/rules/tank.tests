@@ -75,8 +75,7 @@ test "a tank agrees with plain lists of care, and is read back after every step"
   for step in steps {
     match step {
       :breed(mother_id, father_id) => {
-        (mother, father) = tank.pair(mother_id, father_id)
-        egg = lay_egg(mother, father, edit rng)
+        egg = tank.lay_clutch(mother_id, father_id, rng.below(1000))[5]
         expect tank.hatch(egg) == lives.size
         lives.push(List<Care>())
       }
