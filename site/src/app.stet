@@ -4,12 +4,16 @@ import widgets/tabs
 import widgets/toasts
 import widgets/tooltips
 import ./keeper
+import ./rules/tank { Tank }
 import ./screens { Screen }
 import ./views/breed_screen { BreedScreen }
 import ./views/catalog_screen { CatalogScreen }
 import ./views/tank_screen { TankScreen }
 
 const config = site.Config { base: "./", wasm: ["site/src/paint/portrait"] }
+
+// Every release goes through offer_release, which asks first.
+claim never uses Tank.release except [tank_screen.offer_release]
 
 view Page() {
   <div class="dark page">

@@ -12,6 +12,10 @@ fn with_hatchling() -> BrowserTab {
   tab
 }
 
+fn saved_tank(tab: BrowserTab) -> Tank {
+  json.decode<Tank>(tab.stored(:local, "tank") else panic("the tank is saved"))
+}
+
 test "a release has to be confirmed, and doesn't set the next snail growing" {
   tab = with_hatchling()
   for step in ["Release", "Cancel"] { tab.click(step) }
@@ -41,6 +45,26 @@ test "a growing snail can be released from another tab" {
   expect text_of(tab, ".stage h2, #age") == "Pip | Day 150 of 360"
 }
 
+test "a release takes only the snail that was asked about, even if another is on show by then" {
+  tab = with_hatchling()
+  for step in ["Breed", "Hatch: egg 2", "Release"] { tab.click(step) }
+  other = open_tab("/")
+  for step in ["Release", "Let it go"] { other.click(step) }
+  tab.click("Let it go")
+  expect text_of(tab, ".stage h2") == "Winkle" and tab.count(css(".shelf button")) == 7
+}
+
+test "a tab that missed another's hatchling keeps it, and doesn't reuse its name" {
+  tab = with_hatchling()
+  tab.click("Breed")
+  var tank = saved_tank(tab)
+  expect tank.hatch(tank.lay_clutch(1, 2, 0)[0]) == 7
+  tab.store(:local, "tank", json.encode(tank), is_heard: false)
+  tab.click("Hatch: egg 2")
+  expect tab.texts(css(".shelf b"))[..3] == ["Olive", "Nerita", "Winkle"]
+  expect text_of(tab, ".stage h2, #descent") == "Olive | Generation 1, from Tamsin and Damson"
+}
+
 test "a saved tank whose pedigree is false is refused, and the person is told" {
   warning = "Your saved tank couldn't be read, so this is a new one."
   tab = open_tab("/")
@@ -67,7 +91,7 @@ test "a saved snail that names another mother is refused, and what was saved is 
 test "an egg doesn't hatch once another tab has released its mother" {
   tab = with_hatchling()
   for step in ["Finish", "Breed from Winkle"] { tab.click(step) }
-  var tank = json.decode<Tank>(tab.stored(:local, "tank") else panic("the tank is saved"))
+  var tank = saved_tank(tab)
   tank.release(6)
   tab.store(:local, "tank", json.encode(tank), is_heard: false)
   tab.click("Hatch: egg 1")
