@@ -51,6 +51,30 @@ test "finishing keeps to the routine, and ends the care" {
   }
 }
 
+test "a routine is kept as the days pass, and care by hand replaces it for a day" {
+  tab = open_tab("/")
+  tab.type("Routine", "Routine chill")
+  tab.type("How often", "every 6 days")
+  for _ in 151..=156 { tab.click("Graze") }
+  tab.type("Pace", "Slow")
+  tab.click("Grow")
+  wait(3700ms)
+  expect text_of(tab, "#age") == "Day 163 of 360" and tab.count(css(".mark.care-chill")) == 1
+  expect tab.count(css(".mark[title='Chill on day 162']")) == 1
+}
+
+test "care and time reach the snail on show, and not a newer one" {
+  tab = open_tab("/")
+  tab.type("Pace", "Slow")
+  for step in ["Breed", "Hatch: egg 1", "Pip", "Chill", "Grow"] { tab.click(step) }
+  wait(1200ms)
+  expect text_of(tab, ".stage h2, #age") == "Pip | Day 153 of 360"
+  tab.click("Finish")
+  expect text_of(tab, "#age, #tally span") == "Day 360 of 360 | 1 feast | 2 fasts | 1 chill"
+  tab.click("Winkle")
+  expect text_of(tab, "#age") == "Day 0 of 360"
+}
+
 test "two tabs can grow one snail at once, and a reload keeps every day" {
   set_time_limit(120s)
   (first, second) = (open_tab("/"), open_tab("/"))

@@ -1,5 +1,5 @@
 import test_tabs { BrowserTab, css, open_tab, wait }
-import ./helpers { drawn_row, grazed, text_of }
+import ./helpers { drawn_row, grazed, saved_tank, text_of }
 import ./rules/looks { Pigment }
 
 with test_tabs
@@ -85,4 +85,25 @@ test "an egg that has hatched can give a twin" {
   tab = open_tab("/")
   for step in ["Breed", "Hatch: egg 1", "Breed", "Hatch a twin: egg 1"] { tab.click(step) }
   expect tab.texts(css(".shelf b"))[..3] == ["Nerita", "Winkle", "Pip"]
+}
+
+test "twins come from the very same egg" {
+  tab = open_tab("/")
+  for step in ["Breed", "Hatch: egg 3", "Breed", "Hatch a twin: egg 3", "Breed", "Hatch: egg 4"] {
+    tab.click(step)
+  }
+
+  eggs = saved_tank(tab).snails.map(snail => snail.egg)
+  expect eggs[6] == eggs[7] and eggs[7] != eggs[8]
+}
+
+test "each parent is shown with its own table" {
+  tab = open_tab("/")
+  tab.click("Breed")
+  for (parent, rule) in [("mother", 30), ("father", 90)] {
+    for entry in 0..8 {
+      label = tab.name_of(css("#parent-{parent} .entry:nth-child({8 - entry})"))
+      expect label.ends_with(if (rule >> entry) & 1 == 1 { "gives on" } else { "gives off" })
+    }
+  }
 }

@@ -1,7 +1,13 @@
+import json
 import test_tabs { BrowserTab, css }
 import ./rules/looks { Pigment }
+import ./rules/tank { Tank }
 
 pub fn text_of(tab: BrowserTab, selector: Str) -> Text { tab.texts(css(selector)).join(" | ") }
+
+pub fn saved_tank(tab: BrowserTab) -> Tank {
+  json.decode<Tank>(tab.stored(:local, "tank") else panic("the tank is saved"))
+}
 
 pub fn has_pigment(tab: BrowserTab, canvas: Str, x: F64, y: F64, pigment: Pigment) -> Bool {
   color = tab.color_at(css(canvas), x, y)

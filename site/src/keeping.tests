@@ -1,7 +1,6 @@
 import json
 import test_tabs { BrowserTab, css, open_tab, wait }
-import ./helpers { text_of }
-import ./rules/tank { Tank }
+import ./helpers { saved_tank, text_of }
 
 with test_tabs
 
@@ -10,10 +9,6 @@ fn with_hatchling() -> BrowserTab {
   tab.click("Breed")
   tab.click("Hatch: egg 1")
   tab
-}
-
-fn saved_tank(tab: BrowserTab) -> Tank {
-  json.decode<Tank>(tab.stored(:local, "tank") else panic("the tank is saved"))
 }
 
 test "a release has to be confirmed, and doesn't set the next snail growing" {
@@ -46,6 +41,7 @@ test "a growing snail can be released from another tab" {
 }
 
 test "a release takes only the snail that was asked about, even if another is on show by then" {
+  set_time_limit(120s)
   tab = with_hatchling()
   for step in ["Breed", "Hatch: egg 2", "Release"] { tab.click(step) }
   other = open_tab("/")

@@ -42,6 +42,13 @@ test "a repeat is tiled without the rows that led up to it" {
   for row in [0, 8, 80] { expect drawn(tab, row, 0, :plum) == "....##." }
 }
 
+test "the repeat, tiled, is drawn just as the shell is from the day that it began" {
+  tab = unroll("Damson")
+  printed = List.filled_by(12, row => drawn(tab, 4 + row, 2, :plum))
+  tab.click("Only the 8-row repeat")
+  expect List.filled_by(12, row => drawn(tab, row, 2, :plum)) == printed
+}
+
 test "the download is a PNG of the chosen size" {
   tab = unroll("Moss")
   tab.type("Paper", "Phone, 1080 × 2340")
