@@ -100,13 +100,14 @@ fn find_with_period(rows: [Row], period: Size) -> Repeat? {
   var best: Repeat? = none
   var start = 0
   for at in period..rows.size {
-    // The stretch from `start` repeats so far, and couldn't have begun any earlier.
     invariant 0 <= start <= at - period
+    invariant if best is some(found) { found.first <= start }
+
+    // The stretch from `start` repeats so far, and couldn't have begun any earlier.
     invariant every done in start + period..at { rows[done] == rows[done - period] }
     invariant start == 0 or rows[start - 1 + period] != rows[start - 1]
 
     // No repeat in the rows so far beats the best.
-    invariant if best is some(found) { found.first <= start }
     invariant every first: Int {
       every end: Int {
         if end <= at and repeats(rows, first, end, period) { is_as_good(best, first, end, period) }

@@ -64,6 +64,7 @@ pub proof fn growing_keeps_rows(young: Snail, older: Snail, day: Size) {
   require older.continues(young) and day <= young.diary.age
   claim older.shell().rows[day] == young.shell().rows[day]
 
+  // Both shells have one first row and one table, and the same care up to this day.
   printed_rows_stay(young.shell(), older.shell(), day)
 }
 

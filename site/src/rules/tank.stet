@@ -38,42 +38,11 @@ pub Tank is StandIn {
   }
 }
 
-// The check on reading never turns away a tank that the page saved.
-pub proof fn saved_tank_is_accepted(tank: Tank) {
-  claim Tank.from_stand_in(tank.stand_in()) == tank
-}
-
-// No entry is credited to a parent that lacks it, or called a mutation when a parent has it.
-pub proof fn entries_are_inherited(tank: Tank, child: Snail, parent: Snail, entry: Entry) {
-  require tank.snails.has(child) and tank.snails.has(parent)
-
-  spec origin = child.egg.genome.origins[entry]
-  spec is_shared = child.egg.genome.rule.entries[entry] == parent.egg.genome.rule.entries[entry]
-  spec is_mother = child.egg.parents?.mother == parent.id
-  spec is_father = child.egg.parents?.father == parent.id
-  claim if (is_mother and origin == :mother) or (is_father and origin == :father) { is_shared }
-  claim if (is_mother or is_father) and origin == :mutation { not is_shared }
-}
-
 // Whether each snail is one from the earlier tank, perhaps older, or has an id that's new since.
 pub spec fn Tank.continues(self, earlier: Tank) -> Bool {
   @next_id >= earlier.next_id and every snail in @snails {
     snail.id >= earlier.next_id or any was in earlier.snails { snail.continues(was) }
   }
-}
-
-// What holds over one action holds over any number of them.
-pub proof fn continuing_carries_on(first: Tank, second: Tank, third: Tank) {
-  require second.continues(first) and third.continues(second)
-  claim third.continues(first)
-}
-
-pub proof fn no_row_is_repainted(earlier: Tank, later: Tank, was: Snail, now: Snail, day: Size) {
-  require later.continues(earlier) and earlier.snails.has(was) and later.snails.has(now)
-  require now.id == was.id and day <= was.diary.age
-  claim day <= now.diary.age and now.shell().rows[day] == was.shell().rows[day]
-
-  growing_keeps_rows(was, now, day)
 }
 
 pub fn Tank.new() -> Tank {
@@ -201,4 +170,35 @@ pub fn Tank.release(edit self, id: Int) {
   claim every snail in @snails { (old @snails).has(snail) }
 
   @snails.retain(snail => snail.id != id or snail.is_wild())
+}
+
+// The check on reading never turns away a tank that the page saved.
+pub proof fn saved_tank_is_accepted(tank: Tank) {
+  claim Tank.from_stand_in(tank.stand_in()) == tank
+}
+
+// No entry is credited to a parent that lacks it, or called a mutation when a parent has it.
+pub proof fn entries_are_inherited(tank: Tank, child: Snail, parent: Snail, entry: Entry) {
+  require tank.snails.has(child) and tank.snails.has(parent)
+
+  spec origin = child.egg.genome.origins[entry]
+  spec is_shared = child.egg.genome.rule.entries[entry] == parent.egg.genome.rule.entries[entry]
+  spec is_mother = child.egg.parents?.mother == parent.id
+  spec is_father = child.egg.parents?.father == parent.id
+  claim if (is_mother and origin == :mother) or (is_father and origin == :father) { is_shared }
+  claim if (is_mother or is_father) and origin == :mutation { not is_shared }
+}
+
+// What holds over one action holds over any number of them.
+pub proof fn continuing_carries_on(first: Tank, second: Tank, third: Tank) {
+  require second.continues(first) and third.continues(second)
+  claim third.continues(first)
+}
+
+pub proof fn no_row_is_repainted(earlier: Tank, later: Tank, was: Snail, now: Snail, day: Size) {
+  require later.continues(earlier) and earlier.snails.has(was) and later.snails.has(now)
+  require now.id == was.id and day <= was.diary.age
+  claim day <= now.diary.age and now.shell().rows[day] == was.shell().rows[day]
+
+  growing_keeps_rows(was, now, day)
 }
