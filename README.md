@@ -28,20 +28,24 @@ Your snails are saved in the browser. Days pass only for the snail on show. You 
 
 **2. Every table entry comes from a parent or is marked as a mutation.** A mutation is a value that neither parent has, so it can only happen where they agree, and there it does one time in ten. A wild snail carries the tables of two wild parents, so the rule holds for it too.
 
-**3. The catalog names a pattern as repeating only after finding an actual repeat.** That's a stretch of at least 60 printed rows, holding the whole motif at least twice, cell for cell. The catalog gives the days that it covers. "No repeat found" is about the rows that were printed, and not those that might have followed.
+**3. The catalog names a pattern as repeating only after finding an actual repeat.** That's a stretch of at least 60 printed rows, holding the whole motif at least twice, cell for cell. The catalog names the longest, with the days that it covers. Of several as long, it takes the shortest period, and then the earliest. "No repeat found" is about the rows that were printed, and not those that might have followed.
 
 ## What's proved, and what's only tested
 
-These are proved, in site/src/rules:
+These are proved, in site/src/rules and site/src/paint:
 
-- Every shell keeps rule 1, for every cell of every row after the one that it hatched with.
-- Adding days to a diary leaves the care of its earlier days alone, and the same first row, table and care always print the same rows.
-- Every table keeps rule 2, against the parents' tables that it records, and an egg records those of the two snails that were crossed. No entry that a parent has is marked as a mutation.
-- A repeat that's found is real, and none is longer. The catalog's judgment gives a period just when the rows have a repeat, and otherwise its words are "No repeat found".
+- **Rows.** A shell's first row is its egg's, and every cell of every later row keeps rule 1. A snail prints what its egg's preview showed, for as long as it only grazes. A table's number spells its entries.
+- **Inheritance.** Every table keeps rule 2 against the parents' tables that it records, and those are the tables of the snails that it names, for each of them that's still in the tank. An egg hatches only while both are there.
+- **Breeding.** Any tank has two different grown snails to cross, and they're the two that you chose if both are there and grown. They lay six eggs without a panic, and that tank refuses none of them.
+- **Actions.** Care or a routine gives just those days to just that snail. Hatching adds one snail, with an id that no other has had. A release takes only that snail, and never a wild one. No run of these actions changes a snail's egg or a row that it has printed, and any method that's added to the tank has to prove the same.
+- **The catalog.** A listing's words give a period and days on which that snail's rows really repeat, and no other repeat beats it in rule 3's order. It says "No repeat found" just when there's none.
+- **Flat pictures.** A repeat's motif, tiled, gives the rows that were printed on the repeat's days. Each pixel of an unrolled shell or a wallpaper has the color of its own cell, however the wallpaper is sized, slid or mirrored.
 
-A saved tank is checked as it's read, and is refused if a table doesn't agree with the parents' tables that it records. Rows are never saved, but are worked out again from the diary.
+**Checked as a saved tank is read.** It's refused, with a warning, if a table breaks rule 2, if a snail's record of a parent differs from that parent, if a snail names a parent that didn't hatch before it or has more generations than there were snails before it, if its ids repeat or are out of order, or if it doesn't begin with two grown wild snails. That check is proved to pass every tank that the page can make, though writing and reading the JSON is only tested. Rows are never saved, but are worked out again from the diary.
 
-The rest is only tested: that the buttons give the right care to the right snail, that the canvases and lists show that snail's data, the wording of a repeat, the odds of inheritance, saving, two tabs at once, and wallpaper. Families are a rough judgment by eye, tested on well-known tables. The spiral rounds off the corners of cells and hides some under later turns, so the unrolled shell is the exact picture.
+**Where the proofs stop.** A wild or released parent isn't in the tank, so a save that was edited by hand can give it any table that fits its child's. Nor can the check tell an edit that agrees with itself, such as another diary. The proofs are about one tank's history: if two tabs save within a few milliseconds, the browser may lose one of the changes. Except for choosing a pair and laying eggs, they're about calls that return, and don't rule out a panic.
+
+**Only tested:** that the buttons give the right care to the right snail, that the canvases and lists are handed that snail's data, the words that explain a cell, that no two snails share a name, the odds of inheritance, saving, two tabs at once, the spiral and the PNG. The compiler checks that every release goes through one function, and that this asks you first is tested. Families are a rough judgment by eye, tested on well-known tables. The spiral rounds off the corners of cells and hides some under later turns, so the unrolled shell is the exact picture.
 
 ## The code
 

@@ -41,7 +41,11 @@ pub fn Snail.rule(self) -> Rule { @egg.genome.rule }
 
 pub fn Snail.is_wild(self) -> Bool { @egg.parents is none }
 
-pub fn Snail.is_grown(self) -> Bool { @diary.is_full() }
+pub fn Snail.is_grown(self) -> Bool {
+  claim result == (@diary.age == 360)
+
+  @diary.is_full()
+}
 
 pub fn Snail.descent(self) -> Text {
   parents = @egg.parents else return "Found in the wild"
