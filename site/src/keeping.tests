@@ -102,3 +102,13 @@ test "a snail goes on growing when the browser can't save it" {
   for step in ["Graze", "Fast"] { tab.click(step) }
   expect text_of(tab, "#age") == "Day 152 of 360"
 }
+
+test "the snail that takes a released one's place stays on show when another tab hatches" {
+  tab = with_hatchling()
+  for step in ["Release", "Let it go"] { tab.click(step) }
+  var tank = saved_tank(tab)
+  expect tank.hatch(tank.lay_clutch(1, 2, 0)[0]) == 7
+  tab.store(:local, "tank", json.encode(tank))
+  tab.click("Chill")
+  expect text_of(tab, ".stage h2, #age") == "Pip | Day 151 of 360"
+}
