@@ -23,6 +23,9 @@ var chosen_id = @tank.newest().id
 pub live snail = @tank.get(@chosen_id) else @tank.newest()
 pub live shell = @snail.shell()
 
+// The snail on show is the chosen one, so no change to the other snails can displace it.
+tested claim @snail.id == @chosen_id
+
 // Time passes only for the snail that it was started for, and only while that one is on show.
 var started_id: Int? = none
 pub live is_growing = @started_id == @snail.id and not @snail.is_grown()
