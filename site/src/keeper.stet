@@ -19,12 +19,18 @@ pub live adults = @snails.filter(snail => snail.is_grown())
 
 var chosen_id = @tank.newest().id
 
-// The chosen snail may have been released, here or in another tab.
+// If the chosen snail is released, here or in another tab, the newest becomes the chosen one.
 pub live snail = @tank.get(@chosen_id) else @tank.newest()
 pub live shell = @snail.shell()
 
 // The snail on show is the chosen one, so no change to the other snails can displace it.
 tested claim @snail.id == @chosen_id
+
+task adopt_replacement {
+  restart on @snail.id
+
+  @chosen_id = @snail.id
+}
 
 // Time passes only for the snail that it was started for, and only while that one is on show.
 var started_id: Int? = none
