@@ -112,3 +112,13 @@ test "the snail that takes a released one's place stays on show when another tab
   tab.click("Chill")
   expect text_of(tab, ".stage h2, #age") == "Pip | Day 151 of 360"
 }
+
+test "a save that has one id left hatches one more egg, and then says why it can't" {
+  tab = open_tab("/")
+  tab.click("Graze")
+  saved = tab.stored(:local, "tank") else panic("the tank is saved")
+  tab.store(:local, "tank", saved.replace(`"next_id":6`, "\"next_id\":{(1 << 56) - 1}"))
+  for step in ["Breed", "Hatch: egg 1", "Breed", "Hatch: egg 2"] { tab.click(step) }
+  expect tab.is_visible("That egg can't hatch, since the tank has no names left to give.")
+  expect saved_tank(tab).snails.size == 7
+}
