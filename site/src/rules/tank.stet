@@ -111,6 +111,7 @@ fn Tank.has_parents_of(self, egg: Egg) -> Bool {
 
 // Returns the hatchling's id, or none if the egg isn't from two snails that are in the tank.
 pub fn Tank.hatch(edit self, egg: Egg) -> Size? {
+  claim never panics
   claim (result is not none) == (old self).has_parents_of(egg)
   claim if result is none { identical(self, old self) }
   claim result is none or identical(@snails, old @snails + [@newest()])
@@ -133,6 +134,7 @@ spec fn are_others_untouched(before: [Snail], after: [Snail], id: Int) -> Bool {
 
 // Gives one snail one day of care.
 pub fn Tank.care_for(edit self, id: Int, care: Care) {
+  claim never panics
   claim are_others_untouched(old @snails, @snails, id)
   claim every at, was in old @snails {
     if was.id == id and was.diary.age < 360 {
@@ -146,6 +148,7 @@ pub fn Tank.care_for(edit self, id: Int, care: Care) {
 }
 
 pub fn Tank.follow(edit self, id: Int, routine: Routine, days: Int) {
+  claim never panics
   claim are_others_untouched(old @snails, @snails, id)
   claim every at, was in old @snails {
     if was.id == id {
@@ -163,6 +166,7 @@ pub fn Tank.follow(edit self, id: Int, routine: Routine, days: Int) {
 
 // The wild snails stay, so that there's always a pair to cross.
 pub fn Tank.release(edit self, id: Int) {
+  claim never panics
   claim every was in old @snails {
     @snails.has(was) == (was.id != id or was.egg.parents is none)
   }
