@@ -71,7 +71,8 @@ pub fn give(care: Care) {
   @saved.change(tank => tank.care_for(id, care))
 }
 
-// Returns false if a parent has gone, as when another tab has only just released it.
+// Returns false if a parent has gone, as when another tab has only just released it, or if the tank
+// is out of ids.
 pub fn hatch(egg: Egg) -> Bool {
   id = @saved.change(tank => tank.hatch(egg)) else return false
   choose(id)

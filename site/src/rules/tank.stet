@@ -83,7 +83,7 @@ fn Tank.adult(self, id: Int, other_than: Int) -> Snail {
   @snails[if @snails[0].id == other_than { 1 } else { 0 }]
 }
 
-// The eggs of the pair with these ids, each of which can hatch here.
+// The eggs of the pair with these ids, each of which can hatch here while there are ids left.
 pub fn Tank.lay_clutch(self, mother_id: Int, father_id: Int, seed: Int) -> List<Egg> {
   claim never panics
   spec parents = @pair(mother_id, father_id)
@@ -109,10 +109,18 @@ fn Tank.has_parents_of(self, egg: Egg) -> Bool {
   egg.is_child_of(mother, father)
 }
 
-// Returns the hatchling's id, or none if the egg isn't from two snails that are in the tank.
+// Nobody could hatch this many, but a save that was edited by hand can say that they have.
+pub fn Tank.is_out_of_ids(self) -> Bool {
+  claim result == (@next_id == 1 << 56)
+
+  Size.of(Int(@next_id) + 1) is none
+}
+
+// Returns the hatchling's id, or none if the egg isn't from two snails that are in the tank, or
+// there's no id left for it.
 pub fn Tank.hatch(edit self, egg: Egg) -> Size? {
   claim never panics
-  claim (result is not none) == (old self).has_parents_of(egg)
+  claim (result is not none) == ((old self).has_parents_of(egg) and not (old self).is_out_of_ids())
   claim if result is none { identical(self, old self) }
   claim result is none or identical(@snails, old @snails + [@newest()])
   claim every snail in old @snails { snail.id != result }
@@ -120,7 +128,7 @@ pub fn Tank.hatch(edit self, egg: Egg) -> Size? {
     @newest().id == id and @newest().egg == egg and @newest().diary.age == 0
   }
 
-  if not @has_parents_of(egg) { return none }
+  if not @has_parents_of(egg) or @is_out_of_ids() { return none }
   id = @next_id
   @next_id += 1
   @snails.push(Snail { id, egg, diary: Diary() })

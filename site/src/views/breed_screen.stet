@@ -62,6 +62,8 @@ view EggCard(egg: Egg, number: Int) {
   fn hatch() {
     if keeper.hatch(egg) {
       screens.jump_to(:tank)
+    } else if keeper.tank.is_out_of_ids() {
+      toasts.show("That egg can't hatch, since the tank has no names left to give.", kind: :error)
     } else {
       toasts.show("That egg can't hatch, since one of its parents has left the tank.", kind: :error)
     }
