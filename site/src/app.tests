@@ -145,6 +145,15 @@ test "the lip is in view at first, and stays there as the shell grows" {
   expect is_lip_in_view(tab)
 }
 
+test "the lip stays in view for someone who tabs past it to Grow" {
+  tab = open_tab("/")
+  tab.press_in("Spin", "tab")
+  wait(100ms)
+  for key in ["tab", "enter"] { tab.press(key) }
+  wait(1050ms)
+  expect text_of(tab, "#age") == "Day 158 of 360" and is_lip_in_view(tab)
+}
+
 test "the shell spins until it's reset" {
   tab = open_tab("/")
   tab.set_frame_rate(10)
