@@ -154,6 +154,24 @@ test "the lip stays in view for someone who tabs past it to Grow" {
   expect text_of(tab, "#age") == "Day 158 of 360" and is_lip_in_view(tab)
 }
 
+fn rows_scrolled_past(tab: BrowserTab) -> F64 {
+  ((tab.bounding_box(css(".scroller")).y - tab.bounding_box(css("#strip")).y) / 4.0).round()
+}
+
+test "moving the focus round the page, either way, never scrolls the unrolled shell" {
+  set_time_limit(120s)
+  tab = open_tab("/")
+  tab.resize(each(1280, 390), 800)
+  wait(100ms)
+  at_first = rows_scrolled_past(tab)
+  for key in ["tab", "shift+tab"] {
+    for _ in 0..20 {
+      tab.press(key)
+      expect rows_scrolled_past(tab) == at_first
+    }
+  }
+}
+
 test "the shell spins until it's reset" {
   tab = open_tab("/")
   tab.set_frame_rate(10)
