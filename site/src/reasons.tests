@@ -22,7 +22,7 @@ test "the keys reach a cell, and care that overruled the table is named" {
   tab = open_tab("/")
   tab.click("Feast")
   tab.click("Feast")
-  tab.press_in(css(".sheet"), "up")
+  tab.press_in(css(".scroller"), "up")
   tab.press("down")
   tab.press("left")
   expect text_of(tab, "#reason")

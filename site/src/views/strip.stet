@@ -10,19 +10,23 @@ const hint = "The newest row is at the bottom. Point at a cell to see why it's o
 pub view Strip(edit probe: Place?) {
   <section class="panel strip">
     <h3>"The shell, unrolled"</h3>
-    <div class="scroller" follow={keeper.snail.id}>
+    // The focus stops here, since the browser would scroll away from the lip to show the sheet.
+    <div
+      class="scroller"
+      follow={keeper.snail.id}
+      tabindex="0"
+      role="group"
+      aria-label="Pick a cell with the arrow keys"
+      on.keydown={
+        @probe = place_after_key(@probe, event.key) else return
+        event.prevent_default()
+        Window.scroll_into_view("probe")
+      }
+    >
       <div
         class="sheet"
-        tabindex="0"
-        role="group"
-        aria-label="Pick a cell with the arrow keys"
         on.pointermove={@probe = place_under(event)}
         on.pointerup={@probe = place_under(event)}
-        on.keydown={
-          @probe = place_after_key(@probe, event.key) else return
-          event.prevent_default()
-          Window.scroll_into_view("probe")
-        }
       >
         <Picture
           id="strip"
