@@ -31,6 +31,15 @@ test "the keys reach a cell, and care that overruled the table is named" {
   expect tab.has_text(css("#reason"), "Point at a cell")
 }
 
+test "the keys find a day's care even at a cell that it didn't change" {
+  tab = open_tab("/")
+  tab.click("Feast")
+  tab.click("Chill")
+  tab.press_in(css(".scroller"), "up")
+  expect text_of(tab, "#reason")
+    == "Day 152, cell 37: on-on-on gives off, from a wild father. The chill left it off."
+}
+
 test "the table is drawn as its number says" {
   tab = open_tab("/")
   tab.click("Tamsin")
