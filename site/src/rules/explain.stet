@@ -43,8 +43,11 @@ pub fn describe_cell(egg: Egg, shell: Shell, place: Place) -> Text? {
     entry_used(shell, place) else return "{opening} was {state(is_on)} when the snail hatched."
 
   var text = "{opening}: {describe_entry(egg, entry)}."
+  care = shell.diary.care_on(place.day)
   if is_on != shell.rule.entries[entry] {
-    text.add(" But the {shell.diary.care_on(place.day).name} turned it {state(is_on)}.")
+    text.add(" But the {care.name} turned it {state(is_on)}.")
+  } else if care != :graze {
+    text.add(" The {care.name} left it {state(is_on)}.")
   }
 
   text

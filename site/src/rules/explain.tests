@@ -6,7 +6,7 @@ import ./snail { Snail }
 
 const inky = Looks { pigment: :ink, ground: :cream, form: :moon }
 
-test "a cell names the care of its own day, and only if that overruled the table" {
+test "a cell names the care of its own day, and says whether that overruled the table" {
   var diary = Diary()
   diary.add(:chill)
   diary.add(:fast)
@@ -22,7 +22,7 @@ test "a cell names the care of its own day, and only if that overruled the table
   expect describe_cell(egg, shell, Place { day: 1, cell: 4 })
     == "Day 1, cell 5: off-on-on gives on, from a wild mother. But the chill turned it off."
   expect describe_cell(egg, shell, Place { day: 2, cell: 5 })
-    == "Day 2, cell 6: off-on-on gives on, from a wild mother."
+    == "Day 2, cell 6: off-on-on gives on, from a wild mother. The fast left it on."
   expect describe_cell(egg, shell, Place { day: 2, cell: 6 })
     == "Day 2, cell 7: on-on-off gives on, from a wild mother. But the fast turned it off."
   expect describe_cell(egg, shell, Place { day: 3, cell: 0 }) is none
