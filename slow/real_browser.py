@@ -1,0 +1,130 @@
+#!/usr/bin/env python3
+"""Looks for lost work in ways that a page test can't: in real time, with real processes.
+
+Run it from the project's top, with Chromium on the PATH. It builds the site first.
+"""
+import fcntl
+import functools
+import http.server
+import json
+import os
+import random
+import signal
+import subprocess
+import tempfile
+import threading
+import time
+import unittest
+
+
+class QuietFiles(http.server.SimpleHTTPRequestHandler):
+    def log_message(self, *_):
+        pass
+
+
+class Browser:
+    """A Chromium, driven through its DevTools pipe, which is killed when its `with` ends."""
+
+    def __init__(self, profile):
+        (requests, to_browser), (from_browser, replies) = os.pipe(), os.pipe()
+
+        def attach_pipes():
+            spares = [fcntl.fcntl(end, fcntl.F_DUPFD, 5) for end in (requests, replies)]
+            os.dup2(spares[0], 3)
+            os.dup2(spares[1], 4)
+
+        flags = ["--headless=new", "--remote-debugging-pipe", "--window-size=1280,900"]
+        if os.getuid() == 0:
+            flags.append("--no-sandbox")
+        self.process = subprocess.Popen(
+            ["chromium", *flags, f"--user-data-dir={profile}"],
+            preexec_fn=attach_pipes,
+            close_fds=False,
+            start_new_session=True,
+            stderr=subprocess.DEVNULL,
+        )
+        os.close(requests)
+        os.close(replies)
+        self.to_browser, self.from_browser = open(to_browser, "w"), open(from_browser, "rb")
+
+    def __enter__(self):
+        return self
+
+    def __exit__(self, *_):
+        os.killpg(self.process.pid, signal.SIGKILL)
+        self.process.wait()
+        self.to_browser.close()
+        self.from_browser.close()
+
+    def call(self, method, session=None, **params):
+        request = {"id": 1, "method": method, "params": params}
+        if session:
+            request["sessionId"] = session
+        print(json.dumps(request), end="\0", file=self.to_browser, flush=True)
+        while True:
+            reply = json.loads(bytes(iter(lambda: self.from_browser.read(1)[0], 0)))
+            if "id" in reply:
+                return reply["result"]
+
+
+class Window:
+    def __init__(self, browser, address):
+        target = browser.call("Target.createTarget", url=address, newWindow=True)
+        session = browser.call("Target.attachToTarget", flatten=True, **target)["sessionId"]
+        self.call = functools.partial(browser.call, session=session)
+        time.sleep(3)
+
+    def run(self, script):
+        answer = self.call("Runtime.evaluate", expression=script, returnByValue=True)
+        assert "exceptionDetails" not in answer, answer
+        return answer["result"].get("value")
+
+    def texts(self, selector):
+        return self.run(f"[...document.querySelectorAll('{selector}')].map(it => it.textContent)")
+
+    def click(self, label, pause=0.6):
+        box = self.run(f"""[...document.querySelectorAll('button')]
+            .find(it => (it.ariaLabel ?? it.textContent) == '{label}')
+            .getBoundingClientRect().toJSON()""")
+        place = {"x": box["x"] + 9, "y": box["y"] + 9, "button": "left", "clickCount": 1}
+        self.call("Input.dispatchMouseEvent", type="mousePressed", **place)
+        time.sleep(0.08)
+        self.call("Input.dispatchMouseEvent", type="mouseReleased", **place)
+        time.sleep(pause)
+
+    def set_pace(self, pace):
+        self.run(f"""const field = document.querySelector('[aria-label=Pace]')
+            field.value = '{pace}'
+            field.dispatchEvent(new Event('change', {{ bubbles: true }}))""")
+
+
+class LostWork(unittest.TestCase):
+    @classmethod
+    def setUpClass(cls):
+        site = cls.enterClassContext(tempfile.TemporaryDirectory()) + "/site"
+        subprocess.run(["stet", "build", "-o", site], check=True)
+        files = functools.partial(QuietFiles, directory=site)
+        server = cls.enterClassContext(http.server.ThreadingHTTPServer(("127.0.0.1", 0), files))
+        threading.Thread(target=server.serve_forever, daemon=True).start()
+        cls.addClassCleanup(server.shutdown)
+        cls.address = f"http://127.0.0.1:{server.server_port}/"
+
+    def setUp(self):
+        self.profile = self.enterContext(tempfile.TemporaryDirectory(ignore_cleanup_errors=True))
+
+    def test_care_is_kept_when_another_window_was_left_growing(self):
+        with Browser(self.profile) as browser:
+            first, second = Window(browser, self.address), Window(browser, self.address)
+            first.set_pace("brisk")
+            for label in ["Breed", "Hatch: egg 1", "Pause"]:
+                first.click(label)
+            for _ in range(30):
+                first.click("Grow", pause=0.1 + random.random() / 25)
+                second.click("Chill", pause=0.1)
+                if "Pause" in first.texts("button"):
+                    first.click("Pause", pause=0.1)
+            self.assertEqual(second.texts(".stage h2, #tally .care-chill"), ["Pip", "30 chills"])
+
+
+if __name__ == "__main__":
+    unittest.main()
