@@ -1,5 +1,5 @@
 import test_tabs { BrowserTab, TestColor, css, open_tab, wait }
-import ./helpers { drawn_row, grazed, text_of }
+import ./helpers { drawn_row, grazed, saved_tank, text_of }
 
 with test_tabs
 
@@ -89,6 +89,26 @@ test "two tabs can grow one snail at once, and a reload keeps every day" {
   first.reload()
   expect text_of(first, "#age") == "Day 155 of 360"
   expect first.count(css(".mark[title='Chill on day 155']")) == 1
+}
+
+// Of two saves that overlap, a browser keeps only one. So the first tab has to be quiet by the time
+// that a press in the second is let go.
+test "no tab saves once the person has turned to another, by mouse, finger or keys" {
+  set_time_limit(120s)
+  (first, second) = (open_tab("/"), open_tab("/"))
+  first.click("Grow")
+  wait(300ms)
+  match each("mouse", "finger", "keys") {
+    "mouse" => {
+      second.hover("Chill")
+      second.pointer_down()
+    }
+    "finger" => second.finger_down("Chill", 9.0, 9.0)
+    else => second.focus("Chill")
+  }
+
+  wait(1s)
+  expect saved_tank(first).newest().diary.age == 152 and first.is_visible("Grow")
 }
 
 test "choosing another snail pauses the one that was growing" {
