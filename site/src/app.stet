@@ -16,7 +16,11 @@ const config = site.Config { base: "./", wasm: ["site/src/paint/portrait"] }
 claim never uses Tank.release except [tank_screen.offer_release]
 
 view Page() {
-  <div class="dark page">
+  <div
+    class="dark page"
+    on.pointerdown={keeper.pause_other_tabs()}
+    on.focusin={keeper.pause_other_tabs()}
+  >
     <header>
       <h1 id="top" tabindex="-1">"One Row of Shell"</h1>
       <p class="muted">

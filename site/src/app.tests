@@ -75,7 +75,7 @@ test "care and time reach the snail on show, and not a newer one" {
   expect text_of(tab, "#age") == "Day 0 of 360"
 }
 
-test "two tabs can grow one snail at once, and a reload keeps every day" {
+test "of two tabs that grow one snail, the later takes over, and a reload keeps every day" {
   set_time_limit(120s)
   (first, second) = (open_tab("/"), open_tab("/"))
   for tab in [first, second] {
@@ -84,11 +84,12 @@ test "two tabs can grow one snail at once, and a reload keeps every day" {
   }
 
   wait(1200ms)
-  for tab in [first, second] { tab.click("Pause") }
+  expect first.is_visible("Grow")
+  second.click("Pause")
   second.click("Chill")
   first.reload()
-  expect text_of(first, "#age") == "Day 155 of 360"
-  expect first.count(css(".mark[title='Chill on day 155']")) == 1
+  expect text_of(first, "#age") == "Day 153 of 360"
+  expect first.count(css(".mark[title='Chill on day 153']")) == 1
 }
 
 // Of two saves that overlap, a browser keeps only one. So the first tab has to be quiet by the time

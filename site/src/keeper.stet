@@ -1,4 +1,5 @@
 // The page's state: the saved tank, which snail is on show, and whether time is passing for it.
+import page
 import storage
 import ./rules/care { Care }
 import ./rules/diary { Routine, days_to_grow }
@@ -36,6 +37,11 @@ task adopt_replacement {
 var started_id: Int? = none
 pub live is_growing = @started_id == @snail.id and not @snail.is_grown()
 
+// A growing snail is saved every day, which could overwrite what's just been done in another tab.
+// So each tab says when the person turns to it, and the others pause.
+var tab_id = page.uuid()
+live tab_in_use = storage.slot("tab_in_use", "", shows_notice: false, on.outside_change: pause())
+
 pub var pace = Pace.steady
 pub var routine = Routine {}
 
@@ -63,6 +69,8 @@ pub fn choose(id: Size) {
 pub fn grow() { @started_id = @snail.id }
 
 pub fn pause() { @started_id = none }
+
+pub fn pause_other_tabs() { @tab_in_use.set(@tab_id) }
 
 pub fn finish() { follow_routine(days_to_grow) }
 

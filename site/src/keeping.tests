@@ -40,6 +40,15 @@ test "a growing snail can be released from another tab" {
   expect text_of(tab, ".stage h2, #age") == "Pip | Day 150 of 360"
 }
 
+test "a release that arrives while the snail is still growing doesn't set the next one growing" {
+  tab = with_hatchling()
+  var tank = saved_tank(tab)
+  tank.release(6)
+  tab.store(:local, "tank", json.encode(tank))
+  wait(1s)
+  expect text_of(tab, ".stage h2, #age") == "Pip | Day 150 of 360"
+}
+
 test "a release takes only the snail that was asked about, even if another is on show by then" {
   set_time_limit(120s)
   tab = with_hatchling()
