@@ -125,6 +125,17 @@ class LostWork(unittest.TestCase):
                     first.click("Pause", pause=0.1)
             self.assertEqual(second.texts(".stage h2, #tally .care-chill"), ["Pip", "30 chills"])
 
+    def test_snails_outlast_a_browser_that_is_killed(self):
+        with Browser(self.profile) as browser:
+            window = Window(browser, self.address)
+            for egg in [1, 2, 3]:
+                for label in ["Breed", f"Hatch: egg {egg}", "Finish"]:
+                    window.click(label, pause=1.5)
+            shelf = window.texts(".shelf button")
+        self.assertEqual(len(shelf), 9)
+        with Browser(self.profile) as browser:
+            self.assertEqual(Window(browser, self.address).texts(".shelf button"), shelf)
+
 
 if __name__ == "__main__":
     unittest.main()
