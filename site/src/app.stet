@@ -39,7 +39,8 @@ view Page() {
     <main>
       if keeper.is_save_unreadable {
         <p class="alert warning" role="alert">
-          "Your saved tank couldn't be read, so this is a new one."
+          "Your saved tank couldn't be read, so this is "
+          if keeper.has_old_save { "an older one." } else { "a new one." }
         </p>
       }
       <tabs.Panel id="screens">

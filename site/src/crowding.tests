@@ -1,6 +1,6 @@
 import json
 import random
-import test_tabs { css, open_blank_tab, wait }
+import test_tabs { css, open_tab, wait }
 import ./helpers { text_of }
 import ./rules/diary { Routine }
 import ./rules/snail { lay_egg }
@@ -19,9 +19,9 @@ fn crowded_tank() -> Tank {
 
 test "a tank of a hundred snails still works" with test_tabs {
   set_time_limit(120s)
-  tab = open_blank_tab()
-  tab.store(:local, "tank", json.encode(crowded_tank()))
-  tab.visit("/")
+  tab = open_tab("/")
+  tab.store(:unsent, "tank", json.encode(crowded_tank()))
+  tab.reload()
   for screen in ["Breed", "Catalog"] { tab.click(screen) }
   expect tab.is_visible("1–25 of 98")
   tab.click("Tank")

@@ -6,7 +6,7 @@ import ./rules/tank { Tank }
 pub fn text_of(tab: BrowserTab, selector: Str) -> Text { tab.texts(css(selector)).join(" | ") }
 
 pub fn saved_tank(tab: BrowserTab) -> Tank {
-  json.decode<Tank>(tab.stored(:local, "tank") else panic("the tank is saved"))
+  json.decode<Tank>(tab.stored(:unsent, "tank") else panic("the tank is saved"))
 }
 
 pub fn has_pigment(tab: BrowserTab, canvas: Str, x: F64, y: F64, pigment: Pigment) -> Bool {

@@ -12,8 +12,14 @@ pub table Pace | label: Str | day_length: Duration {
   brisk        | "Brisk"    | 40ms
 }
 
-live saved = storage.slot("tank", Tank())
-pub live is_save_unreadable = @saved.is_unreadable
+// The area :unsent outlasts a crash. Earlier releases saved in :local, which is now only read.
+live old_save = storage.slot("tank", Tank())
+live saved = storage.slot("tank", @old_save.value, area: :unsent)
+pub live has_old_save = @old_save.found is not none
+
+pub live is_save_unreadable =
+  @saved.is_unreadable or (@saved.found is none and @old_save.is_unreadable)
+
 pub live tank = @saved.value
 pub live snails = @tank.snails
 pub live adults = @snails.filter(snail => snail.is_grown())

@@ -1,8 +1,10 @@
 import json
-import test_tabs { BrowserTab, css, open_tab, wait }
+import test_tabs { BrowserTab, css, open_blank_tab, open_tab, wait }
 import ./helpers { saved_tank, text_of }
 
 with test_tabs
+
+const first_release: [u8] = embed "rules/golden/first_release.json"
 
 fn with_hatchling() -> BrowserTab {
   tab = open_tab("/")
@@ -44,7 +46,7 @@ test "a release that arrives while the snail is still growing doesn't set the ne
   tab = with_hatchling()
   var tank = saved_tank(tab)
   tank.release(6)
-  tab.store(:local, "tank", json.encode(tank))
+  tab.store(:unsent, "tank", json.encode(tank))
   wait(1s)
   expect text_of(tab, ".stage h2, #age") == "Pip | Day 150 of 360"
 }
@@ -64,7 +66,7 @@ test "a tab that missed another's hatchling keeps it, and doesn't reuse its name
   tab.click("Breed")
   var tank = saved_tank(tab)
   expect tank.hatch(tank.lay_clutch(1, 2, 0)[0]) == 7
-  tab.store(:local, "tank", json.encode(tank), is_heard: false)
+  tab.store(:unsent, "tank", json.encode(tank), is_heard: false)
   tab.click("Hatch: egg 2")
   expect tab.texts(css(".shelf b"))[..3] == ["Olive", "Nerita", "Winkle"]
   expect text_of(tab, ".stage h2, #descent") == "Olive | Generation 1, from Tamsin and Damson"
@@ -75,8 +77,8 @@ test "a saved tank whose pedigree is false is refused, and the person is told" {
   tab = open_tab("/")
   tab.click("Graze")
   expect not tab.is_visible(warning)
-  saved = tab.stored(:local, "tank") else panic("the tank is saved")
-  tab.store(:local, "tank", saved.replace(`["mother",`, `["mutation",`))
+  saved = tab.stored(:unsent, "tank") else panic("the tank is saved")
+  tab.store(:unsent, "tank", saved.replace(`["mother",`, `["mutation",`))
   tab.reload()
   expect tab.is_visible(warning) and text_of(tab, "#age") == "Day 150 of 360"
 }
@@ -84,13 +86,13 @@ test "a saved tank whose pedigree is false is refused, and the person is told" {
 test "a saved snail that names another mother is refused, and what was saved is set aside" {
   tab = with_hatchling()
   tab.click("Pause")
-  saved = tab.stored(:local, "tank") else panic("the tank is saved")
+  saved = tab.stored(:unsent, "tank") else panic("the tank is saved")
   forged = saved.replace(`"parents":{"mother":0,`, `"parents":{"mother":1,`)
-  tab.store(:local, "tank", forged)
+  tab.store(:unsent, "tank", forged)
   tab.reload()
   expect tab.is_visible("Your saved tank couldn't be read, so this is a new one.")
   tab.click("Graze")
-  expect text_of(tab, ".stage h2") == "Pip" and tab.stored(:local, "tank.unread") == forged
+  expect text_of(tab, ".stage h2") == "Pip" and tab.stored(:unsent, "tank.unread") == forged
 }
 
 test "an egg doesn't hatch once another tab has released its mother" {
@@ -98,7 +100,7 @@ test "an egg doesn't hatch once another tab has released its mother" {
   for step in ["Finish", "Breed from Winkle"] { tab.click(step) }
   var tank = saved_tank(tab)
   tank.release(6)
-  tab.store(:local, "tank", json.encode(tank), is_heard: false)
+  tab.store(:unsent, "tank", json.encode(tank), is_heard: false)
   tab.click("Hatch: egg 1")
   expect tab.is_visible("That egg can't hatch, since one of its parents has left the tank.")
   tab.click("Hatch: egg 1")
@@ -117,7 +119,7 @@ test "the snail that takes a released one's place stays on show when another tab
   for step in ["Release", "Let it go"] { tab.click(step) }
   var tank = saved_tank(tab)
   expect tank.hatch(tank.lay_clutch(1, 2, 0)[0]) == 7
-  tab.store(:local, "tank", json.encode(tank))
+  tab.store(:unsent, "tank", json.encode(tank))
   tab.click("Chill")
   expect text_of(tab, ".stage h2, #age") == "Pip | Day 151 of 360"
 }
@@ -125,9 +127,41 @@ test "the snail that takes a released one's place stays on show when another tab
 test "a save that has one id left hatches one more egg, and then says why it can't" {
   tab = open_tab("/")
   tab.click("Graze")
-  saved = tab.stored(:local, "tank") else panic("the tank is saved")
-  tab.store(:local, "tank", saved.replace(`"next_id":6`, "\"next_id\":{(1 << 56) - 1}"))
+  saved = tab.stored(:unsent, "tank") else panic("the tank is saved")
+  tab.store(:unsent, "tank", saved.replace(`"next_id":6`, "\"next_id\":{(1 << 56) - 1}"))
   for step in ["Breed", "Hatch: egg 1", "Breed", "Hatch: egg 2"] { tab.click(step) }
   expect tab.is_visible("That egg can't hatch, since the tank has no names left to give.")
   expect saved_tank(tab).snails.size == 7
+}
+
+fn with_old_save(text: Str) -> BrowserTab {
+  tab = open_blank_tab()
+  tab.store(:local, "tank", text)
+  tab.visit("/")
+  tab
+}
+
+test "a tank that an earlier release saved is carried on, and its old copy is left alone" {
+  tab = with_old_save(first_release.utf8_lossy())
+  expect text_of(tab, ".stage h2, #age") == "Olive | Day 1 of 360"
+  tab.click("Chill")
+  tab.reload()
+  expect text_of(tab, ".stage h2, #age") == "Olive | Day 2 of 360"
+  expect saved_tank(tab).snails.map(snail => snail.id) == [0, 1, 2, 3, 4, 5, 7, 8]
+  expect tab.stored(:local, "tank") == first_release.utf8_lossy()
+}
+
+test "an earlier release's tank stands in for a save that can't be read, with a warning" {
+  tab = with_old_save(first_release.utf8_lossy())
+  tab.store(:unsent, "tank", "damaged")
+  expect tab.is_visible("Your saved tank couldn't be read, so this is an older one.")
+  expect text_of(tab, ".stage h2") == "Olive"
+}
+
+test "an earlier release's save that can't be read is warned of until the next save, and kept" {
+  warning = "Your saved tank couldn't be read, so this is a new one."
+  tab = with_old_save("damaged")
+  expect tab.is_visible(warning)
+  tab.click("Graze")
+  expect not tab.is_visible(warning) and tab.stored(:local, "tank") == "damaged"
 }
