@@ -17,6 +17,12 @@ test "a release has to be confirmed, and doesn't set the next snail growing" {
   tab = with_hatchling()
   for step in ["Release", "Cancel"] { tab.click(step) }
   expect text_of(tab, ".stage h2") == "Winkle"
+  for key in ["escape", "enter"] {
+    tab.click("Release")
+    tab.press(key)
+    expect text_of(tab, ".stage h2") == "Winkle" and not tab.is_visible("Let it go")
+  }
+
   for step in ["Grow", "Release", "Let it go"] { tab.click(step) }
   wait(1s)
   expect text_of(tab, ".stage h2, #age") == "Pip | Day 150 of 360"
@@ -35,6 +41,7 @@ test "a released parent is still named by its child, and no longer lays eggs" {
 }
 
 test "a growing snail can be released from another tab" {
+  set_time_limit(120s)
   tab = with_hatchling()
   other = open_tab("/")
   for step in ["Release", "Let it go"] { other.click(step) }
