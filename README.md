@@ -2,18 +2,28 @@
 
 Breed sea snails that print their shells one row a day. It's a web page that draws on 2D canvases, written in Stet. Stet's pages are experimental, and this one has been tried only in Chromium.
 
-    stet run --watch    # serves it, with Node 22.15 or later
-    stet test           # runs the tests, some of them in Chromium
-    stet prove          # proves the claims
+    stet run --watch        # serves it, with Node 22.15 or later
+    stet test               # runs the tests, some of them in Chromium
+    stet prove              # proves the claims
+    slow/real_browser.py    # tries two windows and a crash, with Python 3.11 or later
+
+## Open questions for the owner
+
+The spec doesn't settle these.
+
+- **Should a hatchling wait for Grow?** It starts at once, under the routine that was last set, so a twin can take days of the other's care before you've changed it. It could start paused instead.
+- **Should a twin always be possible?** The eggs are forgotten at a reload, a new pair or new eggs, and after that none of them can hatch again. The routine is forgotten at a reload too. Both could be saved, or each snail could offer a twin.
+- **Should two windows be able to grow snails at once?** Turning to one pauses the others, since the tank is saved as a whole. Allowing it would take a saved record for each snail.
+- **Should a save that was edited by hand be checked harder?** It can hold pedigrees that the page would never make (see "Where the proofs stop"). Most could be refused, but a refusal sets the whole tank aside, and the page has no way to get it back.
 
 ## How to use it
 
-- **Tank.** Press Grow, and interrupt with a feast, a fast or a chill. Each takes a day, and a day can't be taken back. Point at a cell of the unrolled shell to see why it's on or off. Drag the spiral, or use the arrow keys, to turn it.
+- **Tank.** Press Grow, and interrupt with a feast, a fast or a chill. Each takes a day, and a day can't be taken back. Point at a cell of the unrolled shell, or reach it with the arrow keys, to see why it's on or off and what care that day had. Drag the spiral, or use the arrow keys, to turn it.
 - **Routines** give the same care on every 6th, 12th or other such day, to whichever snail is growing. Care that you give by hand replaces that day's routine. Finish runs the rest of the 360 days at once.
-- **Breed.** Pick two grown snails, look over their six eggs, and hatch one. Hatch its twin too, to see what different care does to the same table.
+- **Breed.** Pick two grown snails, look over their six eggs, and hatch one, which starts growing at once. Hatch its twin too, to see what different care does to the same table.
 - **Catalog.** Finished shells are listed with their family and any repeat. There are seven families to find. Open a shell to unroll it as wallpaper, and download that as a PNG.
 
-Your snails are saved in the browser. Days pass only for the snail on show. You can release any that you've bred, but the six wild ones stay.
+Your snails are saved in the browser, and outlast a crash. Days pass only for the snail on show, and turning to another tab of this page pauses it. You can release any that you've bred, but the six wild ones stay.
 
 ## The rules
 
@@ -36,16 +46,16 @@ These are proved, in site/src/rules and site/src/paint:
 
 - **Rows.** A shell's first row is its egg's, and every cell of every later row keeps rule 1. A snail prints what its egg's preview showed, for as long as it only grazes. A table's number spells its entries.
 - **Inheritance.** Every table keeps rule 2 against the parents' tables that it records, and those are the tables of the snails that it names, for each of them that's still in the tank. An egg hatches only while both are there.
-- **Breeding.** Any tank has two different grown snails to cross, and they're the two that you chose if both are there and grown. They lay six eggs without a panic, and that tank refuses none of them.
-- **Actions.** Care or a routine gives just those days to just that snail. Hatching adds one snail, with an id that no other has had. A release takes only that snail, and never a wild one. No run of these actions changes a snail's egg or a row that it has printed, and any method that's added to the tank has to prove the same.
+- **Breeding.** Any tank has two different grown snails to cross, and they're the two that you chose if both are there and grown. They lay six eggs without a panic, and that tank refuses none of them unless it has used up all 2^56 ids.
+- **Actions.** Care or a routine gives just those days to just that snail. Hatching adds one snail, with an id that no other has had. A release takes only that snail, and never a wild one. None of them panics. No run of these actions changes a snail's egg or a row that it has printed, and any method that's added to the tank has to prove the same.
 - **The catalog.** A listing's words give a period and days on which that snail's rows really repeat, and no other repeat beats it in rule 3's order. It says "No repeat found" just when there's none.
 - **Flat pictures.** A repeat's motif, tiled, gives the rows that were printed on the repeat's days. Each pixel of an unrolled shell or a wallpaper has the color of its own cell, however the wallpaper is sized, slid or mirrored.
 
-**Checked as a saved tank is read.** It's refused, with a warning, if a table breaks rule 2, if a snail's record of a parent differs from that parent, if a snail names a parent that didn't hatch before it or has more generations than there were snails before it, if its ids repeat or are out of order, or if it doesn't begin with two grown wild snails. That check is proved to pass every tank that the page can make, though writing and reading the JSON is only tested. Rows are never saved, but are worked out again from the diary.
+**Checked as a saved tank is read.** It's refused, with a warning, if a table breaks rule 2, if a snail's record of a parent differs from that parent, if a snail names a parent that didn't hatch before it or has more generations than there were snails before it, if its ids repeat or are out of order, or if it doesn't begin with two grown wild snails. That check is proved to pass every tank that the page can make, though writing and reading the JSON is only tested. Rows are never saved, but are worked out again from the diary. If an earlier release left a tank under its own key, that's used whenever there's no newer one that can be read, and it's never changed.
 
-**Where the proofs stop.** A wild or released parent isn't in the tank, so a save that was edited by hand can give it any table that fits its child's. Nor can the check tell an edit that agrees with itself, such as another diary. The proofs are about one tank's history: if two tabs save within a few milliseconds, the browser may lose one of the changes. Except for choosing a pair and laying eggs, they're about calls that return, and don't rule out a panic.
+**Where the proofs stop.** A wild snail's parents and a released parent aren't in the tank, so a save that was edited by hand can give one any table that fits its child's, and a different one for each child. It can also change a wild snail's table, or name a parent that isn't grown, or one snail as both parents. Hatching doesn't refuse those last two either, though the page never lays such an egg. Nor can the check tell an edit that agrees with itself, such as another diary. The proofs are about one tank's history, so they wouldn't stop new code from saving a different tank in its place. Nor do they cover two tabs: if one saves before it has heard that it's paused, the browser may lose a change. Except for the check, choosing a pair, laying eggs and the actions, they're about calls that return, and don't rule out a panic.
 
-**Only tested:** that the buttons give the right care to the right snail, that the canvases and lists are handed that snail's data, the words that explain a cell, that no two snails share a name, the odds of inheritance, saving, two tabs at once, the spiral and the PNG. The compiler checks that every release goes through one function, and that this asks you first is tested. Families are a rough judgment by eye, tested on well-known tables. The spiral rounds off the corners of cells and hides some under later turns, so the unrolled shell is the exact picture.
+**Only tested:** that the buttons give the right care to the right snail, that another tab doesn't displace the snail on show, that the canvases and lists are handed that snail's data, the words that explain a cell, that no two snails share a name, the odds of inheritance, that looks come from both parents, saving, a crash, two tabs at once, the spiral and the PNG. The compiler checks that every release goes through one function, and that this asks you first is tested. Families are a rough judgment by eye, tested on well-known tables. The spiral rounds off the corners of cells and hides some under later turns, so the unrolled shell is the exact picture.
 
 ## The code
 
