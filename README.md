@@ -7,23 +7,14 @@ Breed sea snails that print their shells one row a day. It's a web page that dra
     stet prove              # proves the claims
     slow/real_browser.py    # tries two windows and a crash, with Python 3.11 or later
 
-## Open questions for the owner
-
-The spec doesn't settle these.
-
-- **Should a hatchling wait for Grow?** It starts at once, under the routine that was last set, so a twin can take days of the other's care before you've changed it. It could start paused instead.
-- **Should a twin always be possible?** The eggs are forgotten at a reload, a new pair or new eggs, and after that none of them can hatch again. The routine is forgotten at a reload too. Both could be saved, or each snail could offer a twin.
-- **Should two windows be able to grow snails at once?** Turning to one pauses the others, since the tank is saved as a whole. Allowing it would take a saved record for each snail.
-- **Should a save that was edited by hand be checked harder?** It can hold pedigrees that the page would never make (see "Where the proofs stop"). Most could be refused, but a refusal sets the whole tank aside, and the page has no way to get it back.
-
 ## How to use it
 
 - **Tank.** Press Grow, and interrupt with a feast, a fast or a chill. Each takes a day, and a day can't be taken back. Point at a cell of the unrolled shell, or reach it with the arrow keys, to see why it's on or off and what care that day had. Drag the spiral, or use the arrow keys, to turn it.
 - **Routines** give the same care on every 6th, 12th or other such day, to whichever snail is growing. Care that you give by hand replaces that day's routine. Finish runs the rest of the 360 days at once.
-- **Breed.** Pick two grown snails, look over their six eggs, and hatch one, which starts growing at once. Hatch its twin too, to see what different care does to the same table.
+- **Breed.** Pick two grown snails, look over their six eggs, and hatch one. It waits at day 0 until you press Grow, Finish or a care button, and the routine and pace stay as you last set them. Hatch its twin too, to see what different care does to the same table.
 - **Catalog.** Finished shells are listed with their family and any repeat. There are seven families to find. Open a shell to unroll it as wallpaper, and download that as a PNG.
 
-Your snails are saved in the browser, and outlast a crash. Days pass only for the snail on show, and turning to another tab of this page pauses it. You can release any that you've bred, but the six wild ones stay.
+Your snails are saved in the browser, and outlast a crash. Eggs and the routine aren't saved: a reload forgets both, and a twin can't be hatched after that, or after a new pair or new eggs. Days pass only for the snail on show, and turning to another window of this page pauses it, so two windows don't grow snails at once. You can release any that you've bred, but the six wild ones stay.
 
 ## The rules
 
@@ -53,7 +44,7 @@ These are proved, in site/src/rules and site/src/paint:
 
 **Checked as a saved tank is read.** It's refused, with a warning, if a table breaks rule 2, if a snail's record of a parent differs from that parent, if a snail names a parent that didn't hatch before it or has more generations than there were snails before it, if its ids repeat or are out of order, or if it doesn't begin with two grown wild snails. That check is proved to pass every tank that the page can make, though writing and reading the JSON is only tested. Rows are never saved, but are worked out again from the diary. If an earlier release left a tank under its own key, that's used whenever there's no newer one that can be read, and it's never changed.
 
-**Where the proofs stop.** A wild snail's parents and a released parent aren't in the tank, so a save that was edited by hand can give one any table that fits its child's, and a different one for each child. It can also change a wild snail's table, or name a parent that isn't grown, or one snail as both parents. Hatching doesn't refuse those last two either, though the page never lays such an egg. Nor can the check tell an edit that agrees with itself, such as another diary. The proofs are about one tank's history, so they wouldn't stop new code from saving a different tank in its place. Nor do they cover two tabs: if one saves before it has heard that it's paused, the browser may lose a change. Except for the check, choosing a pair, laying eggs and the actions, they're about calls that return, and don't rule out a panic.
+**Where the proofs stop.** A save that was edited by hand gets no harder check than that. A wild snail's parents and a released parent aren't in the tank, so such a save can give one any table that fits its child's, and a different one for each child. It can also change a wild snail's table, or name a parent that isn't grown, or one snail as both parents. Hatching doesn't refuse those last two either, though the page never lays such an egg. Nor can the check tell an edit that agrees with itself, such as another diary. The proofs are about one tank's history, so they wouldn't stop new code from saving a different tank in its place. Nor do they cover two tabs: if one saves before it has heard that it's paused, the browser may lose a change. Except for the check, choosing a pair, laying eggs and the actions, they're about calls that return, and don't rule out a panic.
 
 **Only tested:** that the buttons give the right care to the right snail, that another tab doesn't displace the snail on show, that the canvases and lists are handed that snail's data, the words that explain a cell, that no two snails share a name, the odds of inheritance, that looks come from both parents, saving, a crash, two tabs at once, the spiral and the PNG. The compiler checks that every release goes through one function, and that this asks you first is tested. Families are a rough judgment by eye, tested on well-known tables. The spiral rounds off the corners of cells and hides some under later turns, so the unrolled shell is the exact picture.
 
