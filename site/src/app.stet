@@ -9,11 +9,15 @@ import ./screens { Screen }
 import ./views/breed_screen { BreedScreen }
 import ./views/catalog_screen { CatalogScreen }
 import ./views/tank_screen { TankScreen }
+import ./views/care_panel
 
 const config = site.Config { base: "./", wasm: ["site/src/paint/portrait"] }
 
 // Every release goes through offer_release, which asks first.
 claim never uses Tank.release except [tank_screen.offer_release]
+
+// Only the Grow button sets time going, so a hatchling waits for it.
+claim never uses keeper.grow except [care_panel.toggle_growth]
 
 view Page() {
   <div

@@ -49,6 +49,7 @@ test "a hatchling prints what its egg showed, by the table that it showed" {
   expect not shown[0].is_empty() and shown[1] == grazed(shown[0], rule)
 
   tab.click("Hatch: egg 2")
+  tab.click("Grow")
   wait(300ms)
   tab.click("Pause")
   expect [0, 1].map(day => drawn_row(tab, day, pigment)) == shown

@@ -42,6 +42,7 @@ task adopt_replacement {
 // Time passes only for the snail that it was started for, and only while that one is on show.
 var started_id: Int? = none
 pub live is_growing = @started_id == @snail.id and not @snail.is_grown()
+pub live is_waiting_to_start = @snail.diary.age == 0 and not @is_growing
 
 // A growing snail is saved every day, which could overwrite what's just been done in another tab.
 // So each tab says when the person turns to it, and the others pause.
@@ -90,7 +91,6 @@ pub fn give(care: Care) {
 pub fn hatch(egg: Egg) -> Bool {
   id = @saved.change(tank => tank.hatch(egg)) else return false
   choose(id)
-  grow()
   true
 }
 

@@ -8,8 +8,7 @@ const first_release: [u8] = embed "rules/golden/first_release.json"
 
 fn with_hatchling() -> BrowserTab {
   tab = open_tab("/")
-  tab.click("Breed")
-  tab.click("Hatch: egg 1")
+  for step in ["Breed", "Hatch: egg 1", "Grow"] { tab.click(step) }
   tab
 }
 

@@ -36,12 +36,13 @@ pub view CarePanel() {
   </section>
 }
 
+fn toggle_growth() {
+  if keeper.is_growing { keeper.pause() } else { keeper.grow() }
+}
+
 view Timekeeping() {
   <div class="line">
-    <button
-      class="primary"
-      on.click={if keeper.is_growing { keeper.pause() } else { keeper.grow() }}
-    >
+    <button class="primary" on.click={toggle_growth()}>
       if keeper.is_growing {
         <Icon name={icons.pause}/>"Pause"
       } else {

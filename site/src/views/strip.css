@@ -18,6 +18,8 @@
 
 .mark::before { content: ""; width: 5px; border-top: 2px solid }
 
+#start { margin: 32px 34px 0 12px; text-align: center; text-wrap: balance }
+
 #probe {
   position: absolute;
   width: 20px;

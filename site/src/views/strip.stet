@@ -42,6 +42,9 @@ pub view Strip(edit probe: Place?) {
           ></span>
         }
       </div>
+      if keeper.is_waiting_to_start {
+        <p id="start">"Press Grow, Finish or a care button to start this shell."</p>
+      }
     </div>
     <small id="reason" class="muted" role="status">{reason_at(@probe) else hint}</small>
   </section>

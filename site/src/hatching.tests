@@ -1,0 +1,63 @@
+import test_tabs { BrowserTab, css, open_tab, wait }
+import ./helpers { text_of }
+
+with test_tabs
+
+const how_to_start = "Press Grow, Finish or a care button to start this shell."
+
+fn with_hatchling() -> BrowserTab {
+  tab = open_tab("/")
+  for step in ["Breed", "Hatch: egg 1"] { tab.click(step) }
+  tab
+}
+
+test "a twin waits, so it gets none of its sibling's routine" {
+  tab = with_hatchling()
+  tab.type("Pace", "Brisk")
+  tab.type("Routine", "Routine fast")
+  tab.type("How often", "every 6 days")
+  for step in ["Finish", "Breed", "Hatch a twin: egg 1"] { tab.click(step) }
+  wait(10s)
+  expect text_of(tab, ".stage h2, #age, #tally .care-fast") == "Nerita | Day 0 of 360 | 0 fasts"
+  expect tab.is_visible("Grow") and tab.is_visible(how_to_start)
+  expect ["Pace", "Routine", "How often"].map(field => tab.value(field)) == ["brisk", "fast", "6"]
+
+  tab.type("Routine", "No routine")
+  tab.click("Finish")
+  expect text_of(tab, "#age, #tally .care-fast") == "Day 360 of 360 | 0 fasts"
+  expect not tab.is_visible(how_to_start)
+  tab.click("Winkle")
+  expect text_of(tab, "#tally .care-fast") == "60 fasts"
+}
+
+test "care gives a hatchling just one day, and Grow sets the days passing" {
+  tab = with_hatchling()
+  tab.click("Chill")
+  wait(10s)
+  expect text_of(tab, "#age, #tally .care-chill") == "Day 1 of 360 | 1 chill"
+  expect not tab.is_visible(how_to_start)
+  tab.click("Grow")
+  wait(300ms)
+  expect text_of(tab, "#age") == "Day 3 of 360"
+}
+
+test "a hatchling waits though another snail was growing, and after a reload" {
+  tab = open_tab("/")
+  for step in ["Grow", "Breed", "Hatch: egg 1"] { tab.click(step) }
+  wait(10s)
+  tab.reload()
+  wait(10s)
+  expect text_of(tab, ".stage h2, #age") == "Winkle | Day 0 of 360" and tab.is_visible(how_to_start)
+}
+
+test "the sentence on how to start is where the rows will be, and shows only while it waits" {
+  tab = with_hatchling()
+  tab.resize(each(1280, 360), 800)
+  [frame, first_row, sentence] =
+    [".scroller", "#strip", "#start"].map(it => tab.bounding_box(css(it))) else panic("three")
+  expect first_row.y < sentence.y and sentence.y + sentence.height < frame.y + frame.height
+  tab.click("Grow")
+  expect text_of(tab, "#age") == "Day 0 of 360" and not tab.is_visible(how_to_start)
+  tab.click("Pause")
+  expect tab.is_visible(how_to_start)
+}
