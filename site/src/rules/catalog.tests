@@ -1,6 +1,6 @@
 import ./diary { Diary, Routine }
 import ./genome { Genome }
-import ./row { Rule }
+import ./row { Cell, Rule }
 import ./wild
 
 // Table 204 copies each row, so only care changes it.
@@ -25,4 +25,30 @@ test "a routine can make a repeat of its own, since each chill undoes the last" 
     == "Repeats every 180 rows, days 0 to 360"
   expect verdict_on_stripes(Routine { care: :chill, interval: 91 })
     == "Repeats every row, days 0 to 90"
+}
+
+fn grazer(table_number: u8, speckles: List<Cell>) -> (Family, Text) {
+  var snail = copy wild.snails()[0]
+  rule = Rule.numbered(table_number)
+  snail.egg.genome = Genome(rule, rule, [:mother; 8])
+  snail.egg.speckles = speckles
+  snail.diary = Diary()
+  snail.diary.follow(Routine {}, 360)
+  listing = listing_of(snail)
+  (listing.family, listing.verdict)
+}
+
+test "stripes with a few restless cells are Stripes, and their repeat is still exact" {
+  expect grazer(94, [24, 47]) == (:stripes, "Repeats every 6 rows, days 24 to 360")
+  expect grazer(94, [5, 38, 54, 57, 63]) == (:stripes, "Repeats every 2 rows, days 18 to 360")
+}
+
+test "bands with two narrow seams are Bands" {
+  expect grazer(123, [48, 58]) == (:bands, "Repeats every 2 rows, days 1 to 360")
+}
+
+test "checks, thin bars on a bare lip and lace aren't taken for stripes or bands" {
+  expect grazer(50, [5, 14, 40, 54]).0 == :checks
+  expect grazer(2, [10, 40]).0 == :bars
+  expect grazer(75, [27, 53]).0 == :lace
 }
