@@ -1,5 +1,6 @@
+import random
 import ./diary { Diary, Routine }
-import ./row { Rule, row_of }
+import ./row { Cell, Row, Rule, row_of }
 import ./shell { Shell }
 
 fn family_of(number: u8, routine: Routine = Routine {}) -> Family {
@@ -30,4 +31,41 @@ test "a few disturbed rows don't change the family" {
 test "a fast wipes out the bars of rule 7, and leaves bands" {
   expect family_of(7) == :bars
   expect family_of(7, Routine { care: :fast, interval: 60 }) == :bands
+}
+
+// Up to a quarter of the lip, which misbehaves in a way that repeats every `period` rows.
+data Flaw { cells: List<Cell>, period: Period, seed: Int }
+type Period = Int where 1 <= it <= 12
+
+fn Flaw.spoil(self, take rows: List<Row>) -> List<Row> {
+  var rng = random.new(@seed)
+  for cell in @cells[..min(@cells.size, 18)] {
+    colors = List.filled_by(@period, _ => rng.below(2) == 1)
+    for day, edit row in rows { row[cell] = colors[day % @period] }
+  }
+
+  rows
+}
+
+fn painted(is_on: fn(Int, Int) -> Bool) -> List<Row> {
+  var rows = List.filled(361, [false; 72])
+  for day in 0..=360 {
+    for cell in 0..72 { rows[day][cell] = is_on(day, cell) }
+  }
+
+  rows
+}
+
+test "stripes are Stripes, whatever a quarter of the lip does" (flaw: Flaw, width: Period) {
+  expect classify(flaw.spoil(painted((_, cell) => cell / width % 2 == 0))) == :stripes
+}
+
+test "bands are Bands, whatever a quarter of the lip does" (flaw: Flaw) {
+  expect classify(flaw.spoil(painted((day, _) => day % 2 == 0))) == :bands
+}
+
+test "no flaw turns checks into Stripes or Bands" (flaw: Flaw) {
+  flawed = Flaw { ..flaw, cells: flaw.cells[..min(flaw.cells.size, 17)] }
+  expect classify(flawed.spoil(painted((day, cell) => (day + cell) % 2 == 0))) is not (:stripes
+    | :bands)
 }
