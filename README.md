@@ -31,6 +31,8 @@ Your snails are saved in the browser, and outlast a crash. Eggs and the routine 
 
 **3. The catalog names a pattern as repeating only after finding an actual repeat.** That's a stretch of at least 60 printed rows, holding the whole motif at least twice, cell for cell. The catalog names the longest, with the days that it covers. Of several as long, it takes the shortest period, and then the earliest. "No repeat found" is about the rows that were printed, and not those that might have followed.
 
+**Families** are a judgment by eye. Each row has a vote, and the shell joins the family with the most. A few cells out of step don't hide Stripes or Bands, which go by three quarters of the lip. A row votes for Stripes if at least 54 of the 72 cells have held still for the last 12 rows, some on and some off, and for Bands if 54 have blinked in step. The limit is that a lip with more than 18 cells out of step is still called Checks, Lace or Triangles, while a pattern that keeps within 18, such as a saw edge, is outvoted. A lip that slips sideways as a whole is Slanting bars, even if its ground blinks.
+
 ## What's proved, and what's only tested
 
 These are proved, in site/src/rules and site/src/paint:
@@ -46,7 +48,7 @@ These are proved, in site/src/rules and site/src/paint:
 
 **Where the proofs stop.** A save that was edited by hand gets no harder check than that. A wild snail's parents and a released parent aren't in the tank, so such a save can give one any table that fits its child's, and a different one for each child. It can also change a wild snail's table, or name a parent that isn't grown, or one snail as both parents. Hatching doesn't refuse those last two either, though the page never lays such an egg. Nor can the check tell an edit that agrees with itself, such as another diary. The proofs are about one tank's history, so they wouldn't stop new code from saving a different tank in its place. Nor do they cover two tabs: if one saves before it has heard that it's paused, the browser may lose a change. Except for the check, choosing a pair, laying eggs and the actions, they're about calls that return, and don't rule out a panic.
 
-**Only tested:** that the buttons give the right care to the right snail, that another tab doesn't displace the snail on show, that the canvases and lists are handed that snail's data, the words that explain a cell, that no two snails share a name, the odds of inheritance, that looks come from both parents, saving, a crash, two tabs at once, the spiral and the PNG. The compiler checks that every release goes through one function, and that this asks you first is tested. Families are a rough judgment by eye, tested on well-known tables. The spiral rounds off the corners of cells and hides some under later turns, so the unrolled shell is the exact picture.
+**Only tested:** that the buttons give the right care to the right snail, that another tab doesn't displace the snail on show, that the canvases and lists are handed that snail's data, the words that explain a cell, that no two snails share a name, the odds of inheritance, that looks come from both parents, saving, a crash, two tabs at once, the spiral and the PNG. The compiler checks that every release goes through one function, and that this asks you first is tested. Families are tested on well-known tables, and on drawn stripes, bands and checks with flaws. The spiral rounds off the corners of cells and hides some under later turns, so the unrolled shell is the exact picture.
 
 ## The code
 

@@ -14,6 +14,11 @@ pub table Family | label: Str      | hint: Str {
 // A restless shell counts as triangles if it has one for every this many rows.
 const rows_per_triangle = 12
 
+// Stripes and bands need only three quarters of the lip, but it has to keep to them for many rows,
+// since the inside of a triangle holds still for a few.
+const most_cells = 54
+const run_rows = 12
+
 // The family that most of the rows belong to.
 pub fn classify(rows: [Row]) -> Family {
   restless: Family = if count_triangles(rows) * rows_per_triangle >= rows.size {
@@ -23,23 +28,47 @@ pub fn classify(rows: [Row]) -> Family {
   }
 
   var votes = List<Family>()
-  for day in 2..rows.size {
-    votes.push(settled_family(rows[day], rows[day - 1], rows[day - 2]) else restless)
-  }
+  for day in 2..rows.size { votes.push(settled_family(rows[..=day]) else restless) }
 
   Family.all.max_by(family => votes.count(vote => vote == family)) else panic("there are families")
 }
 
-// It's none if the row is nothing like the two before it.
-fn settled_family(row: Row, last: Row, before_last: Row) -> Family? {
+// The family of the newest row. It's none if that's nothing like the rows before it.
+fn settled_family(rows: [Row]) -> Family? {
+  [.., before_last, last, row] = rows else return none
   if row.all(cell => cell == row[0]) {
     return if row == last { :plain } else { :bands }
   }
 
   if row == last { return :stripes }
-  if row == before_last { return :checks }
+  if row == before_last { return family_of_most(rows) else :checks }
   if [-2, -1, 1, 2].any(shift => is_shifted(row, before_last, shift)) { return :bars }
+  family_of_most(rows)
+}
+
+// Stripes or bands, if most of the lip has kept to them through the newest rows.
+fn family_of_most(rows: [Row]) -> Family? {
+  if rows.size < run_rows { return none }
+  run = rows[rows.size - run_rows..]
+
+  // Each is counted by the color that it starts with, off and then on.
+  var still = [0, 0], blinking = [0, 0]
+  for cell, is_on in run[0] {
+    if not keeps_its_beat(run, cell) { continue }
+    color = if is_on { 1 } else { 0 }
+    if run[1][cell] == is_on { still[color] += 1 } else { blinking[color] += 1 }
+  }
+
+  if blinking.any(count => count >= most_cells) { return :bands }
+
+  // Still cells that are all one color are just the ground behind some other pattern.
+  if still.sum() >= most_cells and not still.has(0) { return :stripes }
   none
+}
+
+// Whether the cell either holds still or blinks, all through these rows.
+fn keeps_its_beat(rows: [Row], cell: Int) -> Bool {
+  every day in 2..rows.size { rows[day][cell] == rows[day - 2][cell] }
 }
 
 fn cell_at(row: Row, cell: Int) -> Bool { row[cell.floor_mod(lip_cells)] }
