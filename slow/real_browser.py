@@ -9,6 +9,7 @@ import http.server
 import json
 import os
 import random
+import re
 import signal
 import subprocess
 import tempfile
@@ -82,15 +83,36 @@ class Window:
     def texts(self, selector):
         return self.run(f"[...document.querySelectorAll('{selector}')].map(it => it.textContent)")
 
-    def click(self, label, pause=0.6):
+    def click(self, label, pause=0.6, hold=0.08):
         box = self.run(f"""[...document.querySelectorAll('button')]
             .find(it => (it.ariaLabel ?? it.textContent) == '{label}')
             .getBoundingClientRect().toJSON()""")
         place = {"x": box["x"] + 9, "y": box["y"] + 9, "button": "left", "clickCount": 1}
         self.call("Input.dispatchMouseEvent", type="mousePressed", **place)
-        time.sleep(0.08)
+        time.sleep(hold)
         self.call("Input.dispatchMouseEvent", type="mouseReleased", **place)
         time.sleep(pause)
+
+    def reload(self):
+        self.call("Page.reload")
+        time.sleep(3)
+
+    def wait_for_button(self, label):
+        deadline = time.monotonic() + 10
+        while label not in self.texts("button"):
+            assert time.monotonic() < deadline, f"there's no {label} button"
+            time.sleep(0.02)
+
+    def record(self, selector):
+        """Keeps each text that the element shows from now on, in the page's `shown`."""
+        self.run(f"""window.shown = []
+            new MutationObserver(() => {{
+              const text = document.querySelector('{selector}').textContent
+              if (text != shown.at(-1)) shown.push(text)
+            }}).observe(document.body, {{ subtree: true, childList: true, characterData: true }})""")
+
+    def recorded_numbers(self):
+        return [int(re.search(r"\d+", text)[0]) for text in self.run("shown")]
 
     def set_pace(self, pace):
         self.run(f"""const field = document.querySelector('[aria-label=Pace]')
@@ -113,17 +135,35 @@ class LostWork(unittest.TestCase):
         self.profile = self.enterContext(tempfile.TemporaryDirectory(ignore_cleanup_errors=True))
 
     def test_care_is_kept_when_another_window_was_left_growing(self):
-        with Browser(self.profile) as browser:
-            first, second = Window(browser, self.address), Window(browser, self.address)
-            first.set_pace("brisk")
-            for label in ["Breed", "Hatch: egg 1", "Pause"]:
-                first.click(label)
-            for _ in range(30):
-                first.click("Grow", pause=0.1 + random.random() / 25)
-                second.click("Chill", pause=0.1)
-                if "Pause" in first.texts("button"):
-                    first.click("Pause", pause=0.1)
-            self.assertEqual(second.texts(".stage h2, #tally .care-chill"), ["Pip", "30 chills"])
+        # A slowed window is late to hear of the other, as it would be on a slower machine.
+        for run, slowdown in enumerate([1, 1, 2, 4, 6]):
+            with self.subTest(slowdown=slowdown), Browser(f"{self.profile}/{run}") as browser:
+                self.chill_pip_beside_a_hatchling(browser, slowdown)
+
+    def chill_pip_beside_a_hatchling(self, browser, slowdown):
+        first, second = Window(browser, self.address), Window(browser, self.address)
+        first.set_pace("brisk")
+        for label in ["Breed", "Hatch: egg 1"]:
+            first.click(label)
+        first.call("Emulation.setCPUThrottlingRate", rate=slowdown)
+        first.record("#age")
+        second.record("#tally .care-chill")
+        for _ in range(30):
+            first.click("Grow", pause=0.1 + random.random() / 25)
+            second.click("Chill", pause=0.1, hold=random.choice([0, 0.02, 0.08]))
+            first.wait_for_button("Grow")
+        time.sleep(1)
+
+        days, chills = first.recorded_numbers(), second.recorded_numbers()
+        self.assertEqual(days, sorted(days))
+        self.assertEqual(chills, sorted(chills))
+        self.assertEqual(second.texts(".stage h2, #tally .care-chill"), ["Pip", "30 chills"])
+        shelf = second.texts(".shelf button")
+        self.assertRegex(shelf[0], f"^Winkle.*Day {days[-1]}$")
+        first.call("Emulation.setCPUThrottlingRate", rate=1)
+        for window in [first, second]:
+            window.reload()
+            self.assertEqual(window.texts(".shelf button"), shelf)
 
     def test_snails_outlast_a_browser_that_is_killed(self):
         with Browser(self.profile) as browser:
