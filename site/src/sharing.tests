@@ -1,0 +1,79 @@
+// Two windows share one saved tank, and a browser can be slow to tell one what the other has saved.
+import json
+import test_tabs { BrowserTab, css, open_tab, wait }
+import ./helpers { saved_tank, text_of }
+import ./rules/diary { Routine }
+import ./rules/tank { Tank }
+
+with test_tabs
+
+type Deed = chill | grow | finish | hatch | release
+
+// The wild snails, with Winkle and Nerita at day 0.
+fn two_hatchlings() -> Tank {
+  var tank = Tank()
+  for egg in tank.lay_clutch(1, 2, 0)[..2] { _ = tank.hatch(egg) }
+  tank
+}
+
+fn window_showing(name: Str) -> BrowserTab {
+  tab = open_tab("/")
+  tab.store(:unsent, "tank", json.encode(two_hatchlings()))
+  tab.type("Pace", "Slow")
+  tab.click(name)
+  tab
+}
+
+// Growing is left running, and its first day comes within the wait.
+fn ask_for(tab: BrowserTab, deed: Deed) {
+  steps: List<Text> = match deed {
+    :chill => ["Chill"]
+    :grow => ["Grow"]
+    :finish => ["Finish"]
+    :hatch => ["Breed", "Hatch: egg 1"]
+    :release => ["Release", "Let it go"]
+  }
+
+  for step in steps { tab.click(step) }
+  wait(600ms)
+}
+
+// Each bred snail's id and age, which shows every deed.
+fn ages(tank: Tank) -> List<(Int, Int)> {
+  tank.snails[6..].map(snail => (Int(snail.id), Int(snail.diary.age)))
+}
+
+// What the deed should do to the ages, when it's done with this snail on show.
+fn after(before: [(Int, Int)], deed: Deed, id: Int, new_id: Int) -> List<(Int, Int)> {
+  match deed {
+    :chill | :grow => before.map(((it, age)) => (it, if it == id { age + 1 } else { age }))
+    :finish => before.map(((it, age)) => (it, if it == id { 360 } else { age }))
+    :hatch => before + [(new_id, 0)]
+    :release => before.filter(((it, _)) => it != id)
+  }
+}
+
+// Has the first window do something, and then holds back its save, which this returns. Until that's
+// stored again, the tank looks as it would to a window that the news hasn't reached.
+fn do_with_late_news(first: BrowserTab, deed: Deed) -> Text {
+  ask_for(first, deed)
+  if deed == :grow { first.click("Pause") }
+  news = json.encode(saved_tank(first))
+  first.store(:unsent, "tank", json.encode(two_hatchlings()))
+  news
+}
+
+test "whatever two windows do, neither saves over the other while the news is on its way" {
+  set_time_limit(120s)
+  turn = each(0..Deed.all.size)
+  (earlier, later) = (Deed.all[turn], Deed.all[(turn + 2) % Deed.all.size])
+  (first, second) = (window_showing("Winkle"), window_showing("Nerita"))
+  news = do_with_late_news(first, earlier)
+  ask_for(second, later)
+  expect saved_tank(second) == two_hatchlings()
+
+  second.store(:unsent, "tank", news)
+  wait(100ms)
+  between = after(ages(two_hatchlings()), earlier, 6, new_id: 8)
+  expect ages(saved_tank(second)) == after(between, later, 7, new_id: 8)
+}
