@@ -5,7 +5,7 @@ Breed sea snails that print their shells one row a day. It's a web page that dra
     stet run --watch        # serves it, with Node 22.15 or later
     stet test               # runs the tests, some of them in Chromium
     stet prove              # proves the claims
-    slow/real_browser.py    # tries two windows and a crash, with Python 3.11 or later
+    slow/real_browser.py    # tries two windows and a crash, in four minutes, with Python 3.11 or later
 
 ## How to use it
 
@@ -15,6 +15,10 @@ Breed sea snails that print their shells one row a day. It's a web page that dra
 - **Catalog.** Finished shells are listed with their family and any repeat. There are seven families to find. Open a shell to unroll it as wallpaper, and download that as a PNG.
 
 Your snails are saved in the browser, and outlast a crash. Eggs and the routine aren't saved: a reload forgets both, and a twin can't be hatched after that, or after a new pair or new eggs. Days pass only for the snail on show, and turning to another window of this page pauses it, so two windows don't grow snails at once. You can release any that you've bred, but the six wild ones stay.
+
+**Only one window can save over any one tank.** A window that hasn't yet heard of another's save waits for it, and then acts on that tank. After three seconds it gives up, changes nothing and says so. So a day that a window has shown is never taken back, and nor is a hatching or a release.
+
+That rests on the browser's locks, which leaves these limits. A site on plain http has no locks, unless it's on localhost, so there two windows that save at nearly the same moment can still lose a change. So can a window that's still running an earlier release. A lock lasts for a minute or until its window is closed or reloaded, so it doesn't stop a window that hears of a save later than that. A crash can take the last moment's work, and if the browser won't save at all, the page says so and carries on until it's closed.
 
 ## The rules
 
@@ -46,12 +50,12 @@ These are proved, in site/src/rules and site/src/paint:
 
 **Checked as a saved tank is read.** It's refused, with a warning, if a table breaks rule 2, if a snail's record of a parent differs from that parent, if a snail names a parent that didn't hatch before it or has more generations than there were snails before it, if its ids repeat or are out of order, or if it doesn't begin with two grown wild snails. That check is proved to pass every tank that the page can make, though writing and reading the JSON is only tested. Rows are never saved, but are worked out again from the diary. If an earlier release left a tank under its own key, that's used whenever there's no newer one that can be read, and it's never changed.
 
-**Where the proofs stop.** A save that was edited by hand gets no harder check than that. A wild snail's parents and a released parent aren't in the tank, so such a save can give one any table that fits its child's, and a different one for each child. It can also change a wild snail's table, or name a parent that isn't grown, or one snail as both parents. Hatching doesn't refuse those last two either, though the page never lays such an egg. Nor can the check tell an edit that agrees with itself, such as another diary. The proofs are about one tank's history, so they wouldn't stop new code from saving a different tank in its place. Nor do they cover two tabs: if one saves before it has heard that it's paused, the browser may lose a change. Except for the check, choosing a pair, laying eggs and the actions, they're about calls that return, and don't rule out a panic.
+**Where the proofs stop.** A save that was edited by hand gets no harder check than that. A wild snail's parents and a released parent aren't in the tank, so such a save can give one any table that fits its child's, and a different one for each child. It can also change a wild snail's table, or name a parent that isn't grown, or one snail as both parents. Hatching doesn't refuse those last two either, though the page never lays such an egg. Nor can the check tell an edit that agrees with itself, such as another diary. The proofs are about one tank's history, so they wouldn't stop new code from saving a different tank in its place. Nor do they cover two windows, beyond showing that every change gives the tank a count of hatchings, releases and days that it has never had before, which is what names its lock. Except for the check, choosing a pair, laying eggs and the actions, they're about calls that return, and don't rule out a panic.
 
-**Only tested:** that the buttons give the right care to the right snail, that another tab doesn't displace the snail on show, that the canvases and lists are handed that snail's data, the words that explain a cell, that no two snails share a name, the odds of inheritance, that looks come from both parents, saving, a crash, two tabs at once, the spiral and the PNG. The compiler checks that every release goes through one function, and that this asks you first is tested. Families are tested on well-known tables, and on drawn stripes, bands and checks with flaws. The spiral rounds off the corners of cells and hides some under later turns, so the unrolled shell is the exact picture.
+**Only tested:** that the buttons give the right care to the right snail, that another tab doesn't displace the snail on show, that the canvases and lists are handed that snail's data, the words that explain a cell, that no two snails share a name, the odds of inheritance, that looks come from both parents, saving, a crash, two windows at once, the spiral and the PNG. The compiler checks that every release goes through one function, and that this asks you first is tested. Families are tested on well-known tables, and on drawn stripes, bands and checks with flaws. The spiral rounds off the corners of cells and hides some under later turns, so the unrolled shell is the exact picture.
 
 ## The code
 
-In site/src, rules/ has the rules, paint/ turns rows into pixels, and views/ has the markup. keeper.stet, nursery.stet and screens.stet hold the state. The spiral is drawn by a small triangle rasterizer, which runs as Wasm.
+In site/src, rules/ has the rules, paint/ turns rows into pixels, and views/ has the markup. keeper.stet, nursery.stet and screens.stet hold the state, and saving.stet saves the tank, with the help of locks.stet. The spiral is drawn by a small triangle rasterizer, which runs as Wasm.
 
 The page uses Stet's look, icons, tabs, dialogs, toasts, tooltips, data table and gestures. It leaves out extra/zoomable, which pans a flat picture, since a drag here has to turn a solid. An inherited table is eight small diagrams with nothing to sort, so it isn't a data table.

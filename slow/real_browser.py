@@ -35,6 +35,7 @@ class Browser:
             os.dup2(spares[1], 4)
 
         flags = ["--headless=new", "--remote-debugging-pipe", "--window-size=1280,900"]
+        flags.append("--host-resolver-rules=MAP snails.test 127.0.0.1")
         if os.getuid() == 0:
             flags.append("--no-sandbox")
         self.process = subprocess.Popen(
@@ -164,6 +165,32 @@ class LostWork(unittest.TestCase):
         for window in [first, second]:
             window.reload()
             self.assertEqual(window.texts(".shelf button"), shelf)
+
+    def test_two_windows_that_save_at_the_same_moment_lose_nothing(self):
+        with Browser(self.profile) as browser:
+            first, second = Window(browser, self.address), Window(browser, self.address)
+            for window, care in [(first, "Chill"), (second, "Feast")]:
+                window.record("#age")
+                window.run(f"""const button = document.querySelector('[aria-label={care}]')
+                    for (let press = 0; press < 40; press++) {{
+                      setTimeout(() => button.click(), 1000 - Date.now() % 1000 + 200 * press)
+                    }}""")
+            time.sleep(5)
+            third = Window(browser, self.address)
+            time.sleep(5)
+            for window in [first, second]:
+                self.assertEqual(window.recorded_numbers(), sorted(window.recorded_numbers()))
+            for window in [first, second, third]:
+                self.assertEqual(window.texts("#tally span"), ["41 feasts", "2 fasts", "40 chills"])
+
+    def test_a_site_on_plain_http_works_without_locks(self):
+        with Browser(self.profile) as browser:
+            window = Window(browser, self.address.replace("127.0.0.1", "snails.test"))
+            self.assertFalse(window.run("'locks' in navigator"))
+            for label in ["Chill", "Chill"]:
+                window.click(label)
+            window.reload()
+            self.assertEqual(window.texts("#tally .care-chill"), ["2 chills"])
 
     def test_snails_outlast_a_browser_that_is_killed(self):
         with Browser(self.profile) as browser:

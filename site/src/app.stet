@@ -5,6 +5,7 @@ import widgets/toasts
 import widgets/tooltips
 import ./keeper
 import ./rules/tank { Tank }
+import ./saving
 import ./screens { Screen }
 import ./views/breed_screen { BreedScreen }
 import ./views/catalog_screen { CatalogScreen }
@@ -41,10 +42,10 @@ view Page() {
       </tabs.Tabs>
     </header>
     <main>
-      if keeper.is_save_unreadable {
+      if saving.is_save_unreadable {
         <p class="alert warning" role="alert">
           "Your saved tank couldn't be read, so this is "
-          if keeper.has_old_save { "an older one." } else { "a new one." }
+          if saving.has_old_save { "an older one." } else { "a new one." }
         </p>
       }
       <tabs.Panel id="screens">

@@ -1,10 +1,11 @@
-// The page's state: the saved tank, which snail is on show, and whether time is passing for it.
+// The page's state: the tank, which snail is on show, and whether time is passing for it.
 import page
 import storage
+import widgets/toasts
 import ./rules/care { Care }
 import ./rules/diary { Routine, days_to_grow }
 import ./rules/snail { Egg, Snail }
-import ./rules/tank { Tank }
+import ./saving
 
 pub table Pace | label: Str | day_length: Duration {
   slow         | "Slow"     | 500ms
@@ -12,15 +13,7 @@ pub table Pace | label: Str | day_length: Duration {
   brisk        | "Brisk"    | 40ms
 }
 
-// The area :unsent outlasts a crash. Earlier releases saved in :local, which is now only read.
-live old_save = storage.slot("tank", Tank())
-live saved = storage.slot("tank", @old_save.value, area: :unsent)
-pub live has_old_save = @old_save.found is not none
-
-pub live is_save_unreadable =
-  @saved.is_unreadable or (@saved.found is none and @old_save.is_unreadable)
-
-pub live tank = @saved.value
+pub live tank = saving.tank
 pub live snails = @tank.snails
 pub live adults = @snails.filter(snail => snail.is_grown())
 
@@ -44,7 +37,7 @@ var started_id: Int? = none
 pub live is_growing = @started_id == @snail.id and not @snail.is_grown()
 pub live is_waiting_to_start = @snail.diary.age == 0 and not @is_growing
 
-// A growing snail is saved every day, which could overwrite what's just been done in another tab.
+// A growing snail is saved every day, which could keep another tab waiting to save.
 // So each tab says when the person turns to it, and the others pause.
 var tab_id = page.uuid()
 live tab_in_use = storage.slot("tab_in_use", "", shows_notice: false, on.outside_change: pause())
@@ -55,15 +48,21 @@ pub var routine = Routine {}
 task pass_days {
   run while @is_growing
 
+  await sleep(@pace.day_length)
   loop {
-    await sleep(@pace.day_length)
-    if Window.is_visible() { follow_routine(1) }
+    // The next day is timed while this one is saved, so that saving doesn't slow the pace.
+    _ = await all(() => pass_day(), () => sleep(@pace.day_length))
   }
 }
 
-fn follow_routine(days: Int) {
+fn pass_day() {
+  if Window.is_visible() and not await follow_routine(1) { pause() }
+}
+
+// Returns false if another window kept it from being saved.
+fn follow_routine(days: Int) -> Bool {
   (id, orders) = (@snail.id, @routine)
-  @saved.change(tank => tank.follow(id, orders, days))
+  await saving.change(tank => tank.follow(id, orders, days)) is not none
 }
 
 pub fn find(id: Int) -> Snail? { @tank.get(id) }
@@ -79,22 +78,34 @@ pub fn pause() { @started_id = none }
 
 pub fn pause_other_tabs() { @tab_in_use.set(@tab_id) }
 
-pub fn finish() { follow_routine(days_to_grow) }
+pub action finish() {
+  overlap if running
 
-pub fn give(care: Care) {
+  _ = await follow_routine(days_to_grow)
+}
+
+pub action give(care: Care) {
+  overlap if running
+
   id = @snail.id
-  @saved.change(tank => tank.care_for(id, care))
+  _ = await saving.change(tank => tank.care_for(id, care))
 }
 
-// Returns false if a parent has gone, as when another tab has only just released it, or if the tank
-// is out of ids.
+// Returns false, and says why, if the egg didn't hatch.
 pub fn hatch(egg: Egg) -> Bool {
-  id = @saved.change(tank => tank.hatch(egg)) else return false
-  choose(id)
-  true
+  hatchling = await saving.change(tank => tank.hatch(egg)) else return false
+  if hatchling is some(id) {
+    choose(id)
+  } else if @tank.is_out_of_ids() {
+    toasts.show("That egg can't hatch, since the tank has no names left to give.", kind: :error)
+  } else {
+    toasts.show("That egg can't hatch, since one of its parents has left the tank.", kind: :error)
+  }
+
+  hatchling is not none
 }
 
-pub fn release(id: Int) { @saved.change(tank => tank.release(id)) }
+pub fn release(id: Int) { _ = await saving.change(tank => tank.release(id)) }
 
 pub fn set_pace(pace: Pace) { @pace = pace }
 

@@ -77,3 +77,47 @@ test "whatever two windows do, neither saves over the other while the news is on
   between = after(ages(two_hatchlings()), earlier, 6, new_id: 8)
   expect ages(saved_tank(second)) == after(between, later, 7, new_id: 8)
 }
+
+test "a window that waits in vain says so, and does nothing, then or later" {
+  set_time_limit(120s)
+  refusal = "Another window is still saving your snails, so that wasn't done. Please try again."
+  (first, second) = (window_showing("Winkle"), window_showing("Nerita"))
+  news = do_with_late_news(first, :chill)
+  ask_for(second, each(Deed.grow, Deed.hatch))
+  expect not second.is_visible(refusal)
+  wait(3s)
+  expect second.texts(css("[data-kind=error]")).size == 1 and second.is_visible(refusal)
+
+  second.store(:unsent, "tank", news)
+  wait(1s)
+  expect ages(saved_tank(second)) == [(6, 1), (7, 0)]
+}
+
+test "presses that wait are done in order, to the snail that was on show, and Pause drops a day" {
+  set_time_limit(120s)
+  (first, second) = (window_showing("Winkle"), window_showing("Nerita"))
+  news = do_with_late_news(first, :chill)
+  ask_for(second, :grow)
+  for step in ["Pause", "Fast", "Feast", "Finish", "Pip"] {
+    second.click(step)
+    wait(7ms)
+  }
+
+  second.store(:unsent, "tank", news)
+  wait(100ms)
+  tank = saved_tank(second)
+  expect [1, 2, 3].map(day => tank.newest().diary.care_on(day)) == [:fast, :feast, :graze]
+  expect ages(tank) == [(6, 1), (7, 360)] and text_of(second, "#age") == "Day 150 of 360"
+}
+
+test "a change that comes to nothing doesn't hold up another window" {
+  set_time_limit(120s)
+  (first, second) = (window_showing("Winkle"), window_showing("Nerita"))
+  for step in ["Finish", "Breed from Winkle"] { first.click(step) }
+  var tank = saved_tank(first)
+  tank.release(6)
+  first.store(:unsent, "tank", json.encode(tank), is_heard: false)
+  first.click("Hatch: egg 1")
+  second.click("Chill")
+  expect ages(saved_tank(second)) == [(7, 1)]
+}

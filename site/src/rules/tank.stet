@@ -22,6 +22,8 @@ pub type Tank { pub readonly snails: List<Snail>, next_id: Size }
   claim every method except [release] {
     @snails.size >= old @snails.size and every at, was in old @snails { @snails[at].id == was.id }
   }
+  // A tank never changes without making progress, so its progress tells it from every earlier one.
+  claim every method { identical(self, old self) or @progress() > (old self).progress() }
 
 pub Tank is Json
 
@@ -43,6 +45,11 @@ pub spec fn Tank.continues(self, earlier: Tank) -> Bool {
   @next_id >= earlier.next_id and every snail in @snails {
     snail.id >= earlier.next_id or any was in earlier.snails { snail.continues(was) }
   }
+}
+
+// How many snails have hatched, how many have been released, and how many days the rest have had.
+pub fn Tank.progress(self) -> (Int, Int, Int) {
+  (@next_id, Int(@next_id) - @snails.size, @snails.sum(snail => Int(snail.diary.age)))
 }
 
 pub fn Tank.new() -> Tank {

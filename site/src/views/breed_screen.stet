@@ -1,6 +1,5 @@
 // The screen on which two snails are crossed, and an egg is picked.
 import icons { Icon }
-import widgets/toasts
 import ../keeper
 import ../nursery
 import ../rules/genome { Origin }
@@ -60,13 +59,7 @@ view EggCard(egg: Egg, number: Int) {
   live verb = if keeper.snails.any(snail => snail.egg == egg) { "Hatch a twin" } else { "Hatch" }
 
   fn hatch() {
-    if keeper.hatch(egg) {
-      screens.jump_to(:tank)
-    } else if keeper.tank.is_out_of_ids() {
-      toasts.show("That egg can't hatch, since the tank has no names left to give.", kind: :error)
-    } else {
-      toasts.show("That egg can't hatch, since one of its parents has left the tank.", kind: :error)
-    }
+    if await keeper.hatch(egg) { screens.jump_to(:tank) }
   }
 
   <li class="panel egg">
@@ -83,6 +76,6 @@ view EggCard(egg: Egg, number: Int) {
       <small class="muted">"A {egg.looks.description()}"</small>
     </div>
     <RuleTable egg={egg}/>
-    <button aria-label="{@verb}: egg {number}" on.click={hatch()}>{@verb}</button>
+    <button aria-label="{@verb}: egg {number}" on.click={await hatch()}>{@verb}</button>
   </li>
 }

@@ -76,6 +76,6 @@ fn offer_release() {
     accept: "Let it go",
     is_destructive: true,
   ) {
-    keeper.release(id)
+    await keeper.release(id)
   }
 }

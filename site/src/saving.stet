@@ -1,0 +1,62 @@
+// The saved tank, which every window shares, and the one way to change it.
+//
+// A browser can be slow to tell one window what another has saved, but its locks are never out of
+// date. So a window that replaces a tank takes a lock that's named for that tank, and keeps it
+// until the news has long since spread. A window that can't get the lock knows that it's behind.
+import storage
+import widgets/toasts
+import ./locks
+import ./rules/tank { Tank }
+
+const retry_interval = 20ms
+const patience = 3s
+const refusal = "Another window is still saving your snails, so that wasn't done. Please try again."
+
+// The area :unsent outlasts a crash. Earlier releases saved in :local, which is now only read.
+live old_save = storage.slot("tank", Tank())
+live saved = storage.slot("tank", @old_save.value, area: :unsent)
+pub live has_old_save = @old_save.found is not none
+
+pub live is_save_unreadable =
+  @saved.is_unreadable or (@saved.found is none and @old_save.is_unreadable)
+
+pub live tank = @saved.value
+
+// This window's changes that are still to be made, in the order that they were asked for.
+var line = List<Int>()
+var next_in_line = 0
+
+// Changes the tank as it was last saved. If that tank doesn't arrive in time, this changes nothing,
+// tells the person, and returns none.
+pub fn change<R: Owned + Copy>(make_change: pure fn(edit Tank) -> R) -> R? {
+  (place, deadline) = (@next_in_line, Clock.monotonic() + patience)
+  @next_in_line += 1
+  @line.push(place)
+  on_exit(() => @line.retain(other => other != place))
+  await until @line.first() == place
+
+  loop {
+    if await change_unless_behind(make_change) is some(outcome) { return outcome }
+    if Clock.monotonic() >= deadline { break }
+    await sleep(retry_interval)
+  }
+
+  toasts.show(refusal, kind: :error)
+  none
+}
+
+fn change_unless_behind<R: Owned + Copy>(make_change: pure fn(edit Tank) -> R) -> R? {
+  name = lock_name()
+
+  // A tank that wasn't replaced after all has to be left for the next change.
+  on_exit(() => if lock_name() == name { locks.let_go(name) })
+  if not await locks.try_to_take(name) or lock_name() != name { return none }
+  @saved.change(make_change)
+}
+
+// The name of the lock for the newest tank that this window can see.
+fn lock_name() -> Text {
+  @saved.read_again()
+  (hatched, released, days) = @tank.progress()
+  "tank {hatched} {released} {days}"
+}
