@@ -21,40 +21,44 @@ const run_rows = 12
 
 // The family that most of the rows belong to.
 pub fn classify(rows: [Row]) -> Family {
-  restless: Family = if count_triangles(rows) * rows_per_triangle >= rows.size {
-    :triangles
-  } else {
-    :lace
-  }
+  restless: Family = if has_enough_triangles(rows) { :triangles } else { :lace }
 
   var votes = List<Family>()
-  for day in 2..rows.size { votes.push(settled_family(rows[..=day]) else restless) }
+  for day in 2..rows.size { votes.push(settled_family(rows, day) else restless) }
 
   Family.all.max_by(family => votes.count(vote => vote == family)) else panic("there are families")
 }
 
-// The family of the newest row. It's none if that's nothing like the rows before it.
-fn settled_family(rows: [Row]) -> Family? {
-  [.., before_last, last, row] = rows else return none
+// It's none if that day's row is nothing like the rows before it.
+fn settled_family(rows: [Row], day: Int) -> Family? {
+  row = rows[day]
+  last = rows[day - 1]
+  before_last = rows[day - 2]
   if row.all(cell => cell == row[0]) {
     return if row == last { :plain } else { :bands }
   }
 
   if row == last { return :stripes }
-  if row == before_last { return family_of_most(rows) else :checks }
+  if row == before_last { return family_of_most(rows, day) else :checks }
   if [-2, -1, 1, 2].any(shift => is_shifted(row, before_last, shift)) { return :bars }
-  family_of_most(rows)
+  family_of_most(rows, day)
 }
 
-// Stripes or bands, if most of the lip has kept to them through the newest rows.
-fn family_of_most(rows: [Row]) -> Family? {
-  if rows.size < run_rows { return none }
-  run = rows[rows.size - run_rows..]
+// Stripes or bands, if most of the lip has kept to them through the run of rows that ends on this
+// day.
+fn family_of_most(rows: [Row], day: Int) -> Family? {
+  if day + 1 < run_rows { return none }
+  run = rows[day + 1 - run_rows..=day]
 
   // Each is counted by the color that it starts with, off and then on.
-  var still = [0, 0], blinking = [0, 0]
+  var still = [0, 0], blinking = [0, 0], restless = 0
   for cell, is_on in run[0] {
-    if not keeps_its_beat(run, cell) { continue }
+    if not keeps_its_beat(run, cell) {
+      restless += 1
+      if lip_cells - restless < most_cells { return none }
+      continue
+    }
+
     color = if is_on { 1 } else { 0 }
     if run[1][cell] == is_on { still[color] += 1 } else { blinking[color] += 1 }
   }
@@ -81,15 +85,17 @@ fn is_shifted(row: Row, earlier: Row, shift: Int) -> Bool {
   true
 }
 
-fn count_triangles(rows: [Row]) -> Int {
+fn has_enough_triangles(rows: [Row]) -> Bool {
   var count = 0
   for day in 1..rows.size - 2 {
     for cell in 0..lip_cells {
       if is_triangle_at(rows, day, cell) { count += 1 }
     }
+
+    if count * rows_per_triangle >= rows.size { return true }
   }
 
-  count
+  false
 }
 
 // Whether a wedge of five, three and one cells of one color hangs below a cell of the other.

@@ -77,7 +77,11 @@ test "no flaw turns checks into Stripes or Bands" (flaw: Flaw) {
 
 test "stripes and bands need 54 cells that keep to them" {
   families = [17, 18, 19, 53, 54, 55].map(blinking_cells => {
-    classify(painted((day, cell) => if cell < blinking_cells { day % 2 == 0 } else { cell % 2 == 0 }))
+    classify(painted((day, cell) => if cell < blinking_cells {
+      day % 2 == 0
+    } else {
+      cell % 2 == 0
+    }))
   })
 
   expect families == [:stripes, :stripes, :checks, :checks, :bands, :bands]
