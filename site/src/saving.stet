@@ -46,17 +46,18 @@ pub fn change<R: Owned + Copy>(make_change: pure fn(edit Tank) -> R) -> R? {
 }
 
 fn change_unless_behind<R: Owned + Copy>(make_change: pure fn(edit Tank) -> R) -> R? {
+  @saved.read_again()
   name = lock_name()
 
   // A tank that wasn't replaced after all has to be left for the next change.
   on_exit(() => if lock_name() == name { locks.let_go(name) })
-  if not await locks.try_to_take(name) or lock_name() != name { return none }
+  if not await locks.try_to_take(name) { return none }
+  @saved.read_again()
+  if lock_name() != name { return none }
   @saved.change(make_change)
 }
 
-// The name of the lock for the newest tank that this window can see.
 fn lock_name() -> Text {
-  @saved.read_again()
   (hatched, released, days) = @tank.progress()
   "tank {hatched} {released} {days}"
 }

@@ -23,7 +23,9 @@ pub type Tank { pub readonly snails: List<Snail>, next_id: Size }
     @snails.size >= old @snails.size and every at, was in old @snails { @snails[at].id == was.id }
   }
   // A tank never changes without making progress, so its progress tells it from every earlier one.
-  claim every method { identical(self, old self) or @progress() > (old self).progress() }
+  claim every method {
+    identical(self, old self) or @progress() > (old self).progress()
+  }
 
 pub Tank is Json
 
