@@ -121,3 +121,32 @@ test "a change that comes to nothing doesn't hold up another window" {
   second.click("Chill")
   expect ages(saved_tank(second)) == [(7, 1)]
 }
+
+test "a chill for Pip keeps a hatchling that this window hasn't heard of" {
+  tab = open_tab("/")
+  for step in ["Breed", "Hatch: egg 1", "Pip"] { tab.click(step) }
+  var tank = saved_tank(tab)
+  expect tank.hatch(tank.lay_clutch(1, 2, 0)[0]) == 7
+  tab.store(:unsent, "tank", json.encode(tank), is_heard: false)
+  tab.click("Chill")
+  expect text_of(tab, ".stage h2, #age") == "Pip | Day 151 of 360"
+  expect saved_tank(tab).snails.map(snail => snail.name())[5..] == ["Pip", "Winkle", "Nerita"]
+}
+
+test "each deed changes only its own snail, in the tank as it was last saved" {
+  set_time_limit(120s)
+  deed = each(0..Deed.all.size)
+  tab = window_showing("Winkle")
+
+  // Unheard by this window, another gives both hatchlings a day, finishes Pip and hatches a third.
+  var last_saved = two_hatchlings()
+  for id in [6, 7] { last_saved.care_for(id, :feast) }
+  last_saved.follow(5, Routine {}, 360)
+  expect last_saved.hatch(last_saved.lay_clutch(0, 3, 0)[0]) == 8
+  tab.store(:unsent, "tank", json.encode(last_saved), is_heard: false)
+
+  ask_for(tab, Deed.all[deed])
+  tank = saved_tank(tab)
+  expect ages(tank) == after(ages(last_saved), Deed.all[deed], 6, new_id: 9)
+  expect last_saved.snails.all(snail => snail.id == 6 or tank.get(snail.id) == snail)
+}
