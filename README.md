@@ -50,7 +50,7 @@ These are proved, in site/src/rules and site/src/paint:
 
 **Checked as a saved tank is read.** It's refused, with a warning, if a table breaks rule 2, if a snail's record of a parent differs from that parent, if a snail names a parent that didn't hatch before it or has more generations than there were snails before it, if its ids repeat or are out of order, or if it doesn't begin with two grown wild snails. That check is proved to pass every tank that the page can make, though writing and reading the JSON is only tested. Rows are never saved, but are worked out again from the diary. If an earlier release left a tank under its own key, that's used whenever there's no newer one that can be read, and it's never changed.
 
-**Where the proofs stop.** A save that was edited by hand gets no harder check than that. A wild snail's parents and a released parent aren't in the tank, so such a save can give one any table that fits its child's, and a different one for each child. It can also change a wild snail's table, or name a parent that isn't grown, or one snail as both parents. Hatching doesn't refuse those last two either, though the page never lays such an egg. Nor can the check tell an edit that agrees with itself, such as another diary. The proofs are about one tank's history. The compiler checks that a tank is only saved by `saving.change`, which hands each action the tank as it was last saved. That care, growing, Finish, hatching and release each change that tank, and don't put an older copy in its place, is only tested, so a new action needs adding to sharing.tests. Nor do the proofs cover two windows, beyond showing that every change gives the tank a count of hatchings, releases and days that it has never had before, which is what names its lock. Except for the check, choosing a pair, laying eggs and the actions, they're about calls that return, and don't rule out a panic.
+**Where the proofs stop.** A save that was edited by hand gets no harder check than that. A wild snail's parents and a released parent aren't in the tank, so such a save can give one any table that fits its child's, and a different one for each child. It can also change a wild snail's table, or name a parent that isn't grown, or one snail as both parents. Hatching doesn't refuse those last two either, though the page never lays such an egg. Nor can the check tell an edit that agrees with itself, such as another diary. The proofs are about one tank's history. The compiler checks that a tank is only saved by `saving.change`, which hands each action the tank as it was last saved. That care, growing, Finish, hatching and release each change that tank, and don't put an older copy in its place, is only tested, so a new action needs adding to sharing.tests. Nor do the proofs cover two windows, beyond showing that any action that changes anything gives the tank a count of hatchings, releases and days that it has never had before, which is what names its lock. Except for the check, choosing a pair, laying eggs and the actions, they're about calls that return, and don't rule out a panic.
 
 **Only tested:** that the buttons give the right care to the right snail, that another tab doesn't displace the snail on show, that the canvases and lists are handed that snail's data, the words that explain a cell, that no two snails share a name, the odds of inheritance, that looks come from both parents, saving, a crash, two windows at once, the spiral and the PNG. The compiler checks that every release goes through one function, and that this asks you first is tested. It also checks that only the Grow button sets days passing, and that a hatchling waits is tested. Families are tested on well-known tables, and on drawn stripes, bands and checks with flaws. The spiral rounds off the corners of cells and hides some under later turns, so the unrolled shell is the exact picture.
 

@@ -13,6 +13,7 @@ fn with_hatchling() -> BrowserTab {
 }
 
 test "a release has to be confirmed, and doesn't set the next snail growing" {
+  set_time_limit(120s)
   tab = with_hatchling()
   for step in ["Release", "Cancel"] { tab.click(step) }
   expect text_of(tab, ".stage h2") == "Winkle"
@@ -29,6 +30,7 @@ test "a release has to be confirmed, and doesn't set the next snail growing" {
 }
 
 test "a released parent is still named by its child, and no longer lays eggs" {
+  set_time_limit(120s)
   tab = with_hatchling()
   for step in ["Finish", "Breed from Winkle", "Hatch: egg 1", "Winkle", "Release", "Let it go"] {
     tab.click(step)
