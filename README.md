@@ -10,13 +10,16 @@ Breed sea snails that print their shells one row a day. It's a web page that dra
 ## How to use it
 
 - **Tank.** Press Grow, and interrupt with a feast, a fast or a chill. Each takes a day, and a day can't be taken back. Point at a cell of the unrolled shell, or reach it with the arrow keys, to see why it's on or off and what care that day had. Drag the spiral, or use the arrow keys, to turn it.
-- **Routines** give the same care on every 6th, 12th or other such day, to whichever snail is growing. Care that you give by hand replaces that day's routine. Finish runs the rest of the 360 days at once.
-- **Breed.** Pick two grown snails, look over their six eggs, and hatch one. It waits at day 0 until you press Grow, Finish or a care button, and the routine and pace stay as you last set them. Hatch its twin too, to see what different care does to the same table.
+- **Plan.** Each growing snail has its own plan, which gives one kind of care to every unprinted day, and starts as all grazing. Choose a day on the unrolled shell, by pointer, touch or the arrow keys, or type its number, and then plan its care. Planning pauses the snail and prints nothing, and a printed day can't be planned. Clear plan asks first. Grow follows the plan, and Finish follows it to day 360 at once. A care button replaces the plan for the next day alone.
+- **Routines** fill the plan with one care, on a first day and each interval after it, up to and including a last day. They replace what was planned for those days, skip printed ones, and say how many they planned. Days and intervals are whole numbers from 1 to 360. Anything else, or a first day after the last, is refused in words.
+- **The forecast** is the shaded part of the unrolled shell, below the lip, and shows the rest of the rows as the plan would print them. The page gives the family and repeat that the shell would have, and a switch shows its finished spiral. The catalog, the count of care, wallpaper and breeding go only by what's printed.
+- **Marks** stand beside each feast, fast and chill, printed or planned. If a feast or a fast leaves its row just as grazing would, its mark is gray and struck through, and says that it changed nothing. It still counts as care.
+- **Breed.** Pick two grown snails, look over their six eggs, and hatch one. It waits at day 0 until you press Grow, Finish or a care button, and the pace stays as you last set it. Its plan is all grazing, even if it's a twin. Hatch its twin too, to see what different care does to the same table.
 - **Catalog.** Finished shells are listed with their family and any repeat. There are seven families to find. Open a shell to unroll it as wallpaper, and download that as a PNG.
 
-Your snails are saved in the browser, and outlast a crash. Eggs and the routine aren't saved: a reload forgets both, and a twin can't be hatched after that, or after a new pair or new eggs. Days pass only for the snail on show, and turning to another window of this page pauses it, so two windows don't grow snails at once. You can release any that you've bred, but the six wild ones stay.
+Your snails and their plans are saved in the browser, and outlast a crash. Eggs aren't saved: a reload forgets them, and a twin can't be hatched after that, or after a new pair or new eggs. Days pass only for the snail on show, and turning to another window of this page pauses it, so two windows don't grow snails at once. You can release any that you've bred, but the six wild ones stay.
 
-**Only one window can save over any one tank.** A window that hasn't yet heard of another's save waits for it, and then acts on that tank. After three seconds it gives up, changes nothing and says so. So a day that a window has shown is never taken back, and nor is a hatching or a release.
+**Only one window can save over any one tank.** A window that hasn't yet heard of another's save waits for it, and then acts on that tank. After three seconds it gives up, changes nothing and says so. So a day that a window has shown is never taken back, and nor is a hatching, a release or a change to a plan.
 
 That rests on the browser's locks, which leaves these limits. A site on plain http has no locks, unless it's on localhost, so there two windows that save at nearly the same moment can still lose a change. So can a window that's still running an earlier release. A lock lasts for a minute or until its window is closed or reloaded, so it doesn't stop a window that hears of a save later than that. A crash can take the last moment's work, and if the browser won't save at all, the page says so and carries on until it's closed.
 
@@ -34,6 +37,10 @@ That rests on the browser's locks, which leaves these limits. A site on plain ht
 **2. Every table entry comes from a parent or is marked as a mutation.** A mutation is a value that neither parent has, so it can only happen where they agree, and there it does one time in ten. A wild snail carries the tables of two wild parents, so the rule holds for it too.
 
 **3. The catalog names a pattern as repeating only after finding an actual repeat.** That's a stretch of at least 60 printed rows, holding the whole motif at least twice, cell for cell. The catalog names the longest, with the days that it covers. Of several as long, it takes the shortest period, and then the earliest. "No repeat found" is about the rows that were printed, and not those that might have followed.
+
+**4. A snail prints exactly its forecast, cell for cell, however it's grown,** unless its plan is changed or it's given other care by hand.
+
+**5. Planning never changes a printed row, or another snail.**
 
 **Families** are a judgment by eye. Each row has a vote, and the shell joins the family with the most. A few cells out of step don't hide Stripes or Bands, which go by three quarters of the lip. A row votes for Stripes if at least 54 of the 72 cells have held still for the last 12 rows, some on and some off, and for Bands if 54 have blinked in step. The limit is that a lip with more than 18 cells out of step is still called Checks, Lace or Triangles, while a pattern that keeps within 18, such as a saw edge, is outvoted. A lip that slips sideways as a whole is Slanting bars, even if its ground blinks.
 
