@@ -1,5 +1,5 @@
 import test_tabs { BrowserTab, TestColor, css, open_tab, wait }
-import ./helpers { drawn_row, grazed, saved_tank, text_of }
+import ./helpers { add_routine, drawn_row, grazed, saved_tank, text_of }
 
 with test_tabs
 
@@ -39,9 +39,8 @@ test "each kind of care draws the row that its button describes" {
 
 test "finishing keeps to the routine, and ends the care" {
   tab = open_tab("/")
-  expect tab.is_visible("Feast") and tab.is_disabled("How often")
-  tab.type("Routine", "Routine chill")
-  tab.type("How often", "every 90 days")
+  expect tab.is_visible("Feast")
+  add_routine(tab, "Chill", 90, 90, 360)
   tab.click("Finish")
   expect text_of(tab, "#age") == "Day 360 of 360" and not tab.is_visible("Feast")
   expect text_of(tab, "#tally span") == "1 feast | 2 fasts | 3 chills"
@@ -53,8 +52,7 @@ test "finishing keeps to the routine, and ends the care" {
 
 test "a routine is kept as the days pass, and care by hand replaces it for a day" {
   tab = open_tab("/")
-  tab.type("Routine", "Routine chill")
-  tab.type("How often", "every 6 days")
+  add_routine(tab, "Chill", 6, 6, 162)
   for _ in 151..=156 { tab.click("Graze") }
   tab.type("Pace", "Slow")
   tab.click("Grow")

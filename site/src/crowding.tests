@@ -11,7 +11,8 @@ fn crowded_tank() -> Tank {
   for born in 1..=94 {
     id = tank.hatch(lay_egg(tank.snails[born % 5], tank.newest(), edit rng))
       else panic("its parents are here")
-    tank.follow(id, Routine { care: :chill }, if born < 94 { 360 } else { 300 })
+    _ = tank.plan(id, Routine { care: :chill, interval: 36, first: 36 })
+    tank.follow(id, if born < 94 { 360 } else { 300 })
   }
 
   tank

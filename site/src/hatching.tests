@@ -1,5 +1,5 @@
 import test_tabs { BrowserTab, css, open_tab, wait }
-import ./helpers { text_of }
+import ./helpers { add_routine, text_of }
 
 with test_tabs
 
@@ -14,15 +14,13 @@ fn with_hatchling() -> BrowserTab {
 test "a twin waits, so it gets none of its sibling's routine" {
   tab = with_hatchling()
   tab.type("Pace", "Brisk")
-  tab.type("Routine", "Routine fast")
-  tab.type("How often", "every 6 days")
+  add_routine(tab, "Fast", 6, 6, 360)
   for step in ["Finish", "Breed", "Hatch a twin: egg 1"] { tab.click(step) }
   wait(10s)
   expect text_of(tab, ".stage h2, #age, #tally .care-fast") == "Nerita | Day 0 of 360 | 0 fasts"
   expect tab.is_visible("Grow") and tab.is_visible(how_to_start)
-  expect ["Pace", "Routine", "How often"].map(field => tab.value(field)) == ["brisk", "fast", "6"]
+  expect tab.value("Pace") == "brisk"
 
-  tab.type("Routine", "No routine")
   tab.click("Finish")
   expect text_of(tab, "#age, #tally .care-fast") == "Day 360 of 360 | 0 fasts"
   expect not tab.is_visible(how_to_start)

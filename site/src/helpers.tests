@@ -1,5 +1,5 @@
 import json
-import test_tabs { BrowserTab, css }
+import test_tabs { BrowserTab, css, role }
 import ./rules/looks { Pigment }
 import ./rules/tank { Tank }
 
@@ -39,4 +39,14 @@ pub fn grazed(cells: [Int], rule: Int) -> List<Int> {
   }
 
   next
+}
+
+pub fn add_routine(tab: BrowserTab, care: Str, interval: Int, first: Int, last: Int) {
+  if not tab.is_visible("Plan routine") { tab.click("Add a routine") }
+  tab.type(role(:field, "Care"), care)
+  for (field, number) in [("Interval", interval), ("First day", first), ("Last day", last)] {
+    tab.type(field, "{number}")
+  }
+
+  tab.click("Plan routine")
 }

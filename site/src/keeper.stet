@@ -3,7 +3,7 @@ import page
 import storage
 import widgets/toasts
 import ./rules/care { Care }
-import ./rules/diary { Routine, days_to_grow }
+import ./rules/diary { days_to_grow }
 import ./rules/snail { Egg, Snail }
 import ./saving
 
@@ -43,7 +43,6 @@ var tab_id = page.uuid()
 live tab_in_use = storage.slot("tab_in_use", "", shows_notice: false, on.outside_change: pause())
 
 pub var pace = Pace.steady
-pub var routine = Routine {}
 
 task pass_days {
   run while @is_growing
@@ -56,13 +55,13 @@ task pass_days {
 }
 
 fn pass_day() {
-  if Window.is_visible() and not await follow_routine(1) { pause() }
+  if Window.is_visible() and not await follow_plan(1) { pause() }
 }
 
 // Returns false if another window kept it from being saved.
-fn follow_routine(days: Int) -> Bool {
-  (id, orders) = (@snail.id, @routine)
-  await saving.change(tank => tank.follow(id, orders, days)) is not none
+fn follow_plan(days: Int) -> Bool {
+  id = @snail.id
+  await saving.change(tank => tank.follow(id, days)) is not none
 }
 
 pub fn find(id: Int) -> Snail? { @tank.get(id) }
@@ -81,7 +80,7 @@ pub fn pause_other_tabs() { @tab_in_use.set(@tab_id) }
 pub action finish() {
   overlap if running
 
-  _ = await follow_routine(days_to_grow)
+  _ = await follow_plan(days_to_grow)
 }
 
 pub action give(care: Care) {
@@ -108,5 +107,3 @@ pub fn hatch(egg: Egg) -> Bool {
 pub fn release(id: Int) { _ = await saving.change(tank => tank.release(id)) }
 
 pub fn set_pace(pace: Pace) { @pace = pace }
-
-pub fn set_routine(routine: Routine) { @routine = routine }

@@ -58,6 +58,6 @@ fn change_unless_behind<R: Owned + Copy>(make_change: pure fn(edit Tank) -> R) -
 }
 
 fn lock_name() -> Text {
-  (hatched, released, days) = @tank.progress()
-  "tank {hatched} {released} {days}"
+  (hatched, released, days, plan_changes) = @tank.progress()
+  "tank {hatched} {released} {days} {plan_changes}"
 }

@@ -2,7 +2,6 @@
 import json
 import test_tabs { BrowserTab, css, open_tab, wait }
 import ./helpers { saved_tank, text_of }
-import ./rules/diary { Routine }
 import ./rules/tank { Tank }
 
 with test_tabs
@@ -141,7 +140,7 @@ test "each deed changes only its own snail, in the tank as it was last saved" {
   // Unheard by this window, another gives both hatchlings a day, finishes Pip and hatches a third.
   var last_saved = two_hatchlings()
   for id in [6, 7] { last_saved.care_for(id, :feast) }
-  last_saved.follow(5, Routine {}, 360)
+  last_saved.follow(5, 360)
   expect last_saved.hatch(last_saved.lay_clutch(0, 3, 0)[0]) == 8
   tab.store(:unsent, "tank", json.encode(last_saved), is_heard: false)
 

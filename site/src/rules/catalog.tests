@@ -1,4 +1,5 @@
-import ./diary { Diary, Routine }
+import ./diary { Routine }
+import ./helpers { diary_after, each_multiple }
 import ./genome { Genome }
 import ./row { Cell, Rule }
 import ./wild
@@ -7,24 +8,19 @@ import ./wild
 fn verdict_on_stripes(routine: Routine) -> Text {
   var snail = copy wild.snails()[0]
   snail.egg.genome = Genome(Rule.numbered(204), Rule.numbered(204), [:mother; 8])
-  snail.diary = Diary()
-  snail.diary.follow(routine, 360)
+  snail.diary = diary_after(routine, 360)
   listing_of(snail).verdict
 }
 
 test "a repeat ends on the day before it's disturbed, and can begin on that day" {
   expect verdict_on_stripes(Routine {}) == "Repeats every row, days 0 to 360"
-  expect verdict_on_stripes(Routine { care: :chill, interval: 360 })
-    == "Repeats every row, days 0 to 359"
-  expect verdict_on_stripes(Routine { care: :feast, interval: 90 })
-    == "Repeats every row, days 90 to 360"
+  expect verdict_on_stripes(each_multiple(:chill, 360)) == "Repeats every row, days 0 to 359"
+  expect verdict_on_stripes(each_multiple(:feast, 90)) == "Repeats every row, days 90 to 360"
 }
 
 test "a routine can make a repeat of its own, since each chill undoes the last" {
-  expect verdict_on_stripes(Routine { care: :chill, interval: 90 })
-    == "Repeats every 180 rows, days 0 to 360"
-  expect verdict_on_stripes(Routine { care: :chill, interval: 91 })
-    == "Repeats every row, days 0 to 90"
+  expect verdict_on_stripes(each_multiple(:chill, 90)) == "Repeats every 180 rows, days 0 to 360"
+  expect verdict_on_stripes(each_multiple(:chill, 91)) == "Repeats every row, days 0 to 90"
 }
 
 fn grazer(table_number: u8, speckles: List<Cell>) -> (Family, Text) {
@@ -32,8 +28,7 @@ fn grazer(table_number: u8, speckles: List<Cell>) -> (Family, Text) {
   rule = Rule.numbered(table_number)
   snail.egg.genome = Genome(rule, rule, [:mother; 8])
   snail.egg.speckles = speckles
-  snail.diary = Diary()
-  snail.diary.follow(Routine {}, 360)
+  snail.diary = diary_after(Routine {}, 360)
   listing = listing_of(snail)
   (listing.family, listing.verdict)
 }

@@ -1,14 +1,20 @@
-// The care that a snail has had, day by day.
+// The care that a snail has had, day by day, and the care that's planned for the rest of its days.
 import json { Json }
 import ./care { Care }
 
 pub const days_to_grow = 360
 
 pub type Age = Int where 0 <= it <= days_to_grow
+pub type Day = Int where 1 <= it <= days_to_grow
 
 // Days count from 1. Most are spent grazing, so only the others are written down.
-pub type Diary { pub readonly age: Age = 0, pub readonly disturbances: Map<Int, Care> = Map() }
+pub type Diary {
+  pub readonly age: Age = 0,
+  pub readonly disturbances: Map<Int, Care> = Map(),
+  plan: Map<Int, Care> = Map(),
+}
   claim every day, _ in @disturbances { 1 <= day <= @age }
+  claim every day, _ in @plan { @age < day <= days_to_grow }
 
 pub Diary is Json
 
@@ -20,9 +26,19 @@ pub fn Diary.care_on(self, day: Int) -> Care {
   @disturbances.get(day) else :graze
 }
 
+// The care that a day had, or else the care that's planned for it.
+pub fn Diary.care_due(self, day: Int) -> Care {
+  if day <= @age { @care_on(day) } else { @plan.get(day) else :graze }
+}
+
 // Whether this diary begins with all the days of an earlier one.
 pub spec fn Diary.continues(self, earlier: Diary) -> Bool {
   @age >= earlier.age and every day in 1..=earlier.age { @care_on(day) == earlier.care_on(day) }
+}
+
+// Whether each day has the care that it had, or was going to have, in an earlier diary.
+pub spec fn Diary.keeps_plan(self, earlier: Diary) -> Bool {
+  every day in 1..=360 { @care_due(day) == earlier.care_due(day) }
 }
 
 pub fn Diary.is_full(self) -> Bool { @age == days_to_grow }
@@ -31,32 +47,64 @@ pub fn Diary.days_of(self, care: Care) -> Int {
   List.filled_by(@age, past => @care_on(past + 1)).count(given => given == care)
 }
 
-// Adds a day, unless the snail is fully grown.
+// Adds a day in place of what was planned for it, unless the snail is fully grown.
 pub fn Diary.add(edit self, care: Care) {
   claim @age == min(old @age + 1, days_to_grow)
   claim if old @age < days_to_grow { @care_on(@age) == care }
   claim every day in 0..=old @age { @care_on(day) == (old self).care_on(day) }
+  claim every day in @age + 1..=360 { @care_due(day) == (old self).care_due(day) }
 
   if @is_full() { return }
   @age += 1
+  _ = @plan.swap_remove(@age)
   if care != :graze { @disturbances[@age] = care }
+}
+
+// Keeps to the plan for this many days, or until the snail is fully grown.
+pub fn Diary.follow(edit self, days: Int) {
+  claim @age == (old @age + days).clamp(old @age, days_to_grow)
+  claim @keeps_plan(old self)
+
+  for _ in 0..days { @add(@care_due(@age + 1)) }
 }
 
 pub type Interval = Int where 1 <= it <= days_to_grow
 
-// A standing order for one kind of care, on each day whose number is a multiple of `interval`.
-pub data Routine { care: Care = :graze, interval: Interval = 36 }
-
-pub fn Routine.care_on(self, day: Int) -> Care {
-  if day % @interval == 0 { @care } else { :graze }
+// One kind of care, on the first day and each interval after it, up to and including the last day.
+// With the defaults, it's grazing on every day.
+pub data Routine {
+  care: Care = :graze,
+  interval: Interval = 1,
+  first: Day = 1,
+  last: Day = days_to_grow,
 }
 
-// Keeps to the routine for this many days, or until the snail is fully grown.
-pub fn Diary.follow(edit self, routine: Routine, days: Int) {
-  claim @age == (old @age + days).clamp(old @age, days_to_grow)
-  claim every day in 0..=@age {
-    @care_on(day) == if day <= old @age { (old self).care_on(day) } else { routine.care_on(day) }
+pub fn Routine.falls_on(self, day: Int) -> Bool {
+  claim result == (day <= @last and any times in 0..360 { day == @first + times * @interval })
+
+  @first <= day <= @last and (day - @first) % @interval == 0
+}
+
+// Whether this is the earlier diary, with the routine's care on just its unprinted days.
+pub spec fn Diary.adds_routine(self, earlier: Diary, routine: Routine) -> Bool {
+  @age == earlier.age and every day in 1..=360 {
+    @care_due(day)
+      == if day > @age and routine.falls_on(day) { routine.care } else { earlier.care_due(day) }
+  }
+}
+
+// Returns how many days it planned.
+pub fn Diary.plan_routine(edit self, routine: Routine) -> Int {
+  claim @adds_routine(old self, routine)
+  claim identical(@disturbances, old @disturbances)
+  claim result == range_list(@age + 1, 361).count(day => routine.falls_on(day))
+
+  var planned = 0
+  for day in @age + 1..=days_to_grow {
+    if not routine.falls_on(day) { continue }
+    if routine.care == :graze { _ = @plan.swap_remove(day) } else { @plan[day] = routine.care }
+    planned += 1
   }
 
-  for _ in 0..days { @add(routine.care_on(@age + 1)) }
+  planned
 }

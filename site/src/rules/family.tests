@@ -1,11 +1,11 @@
 import random
-import ./diary { Diary, Routine }
+import ./diary { Routine }
+import ./helpers { diary_after, each_multiple }
 import ./row { Row, Rule, row_of }
 import ./shell { Shell }
 
 fn family_of(number: u8, routine: Routine = Routine {}) -> Family {
-  var diary = Diary()
-  diary.follow(routine, 360)
+  diary = diary_after(routine, 360)
   classify(
     Shell(row_of([3, 11, 12, 25, 33, 34, 35, 47, 58, 60]), Rule.numbered(number), diary).rows
   )
@@ -25,13 +25,13 @@ test "simple tables give the other families" {
 }
 
 test "a few disturbed rows don't change the family" {
-  expect family_of(170, Routine { care: :chill, interval: 30 }) == :bars
-  expect family_of(0, Routine { care: :feast, interval: 30 }) == :plain
+  expect family_of(170, each_multiple(:chill, 30)) == :bars
+  expect family_of(0, each_multiple(:feast, 30)) == :plain
 }
 
 test "a fast wipes out the bars of rule 7, and leaves bands" {
   expect family_of(7) == :bars
-  expect family_of(7, Routine { care: :fast, interval: 60 }) == :bands
+  expect family_of(7, each_multiple(:fast, 60)) == :bands
 }
 
 // Up to a quarter of the lip, which misbehaves in a way that repeats every `period` rows. One more
@@ -89,5 +89,5 @@ test "stripes and bands need 54 cells that keep to them" {
 
 test "neither a bare lip nor the inside of a large triangle makes stripes" {
   expect classify(painted((day, cell) => cell == 9 and day % 2 == 0)) == :checks
-  expect family_of(157, Routine { care: :fast, interval: 24 }) == :triangles
+  expect family_of(157, each_multiple(:fast, 24)) == :triangles
 }

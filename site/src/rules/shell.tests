@@ -1,9 +1,8 @@
-import ./diary { Routine }
+import ./helpers { diary_after, each_multiple }
 import ./row { row_of }
 
 test "rule 90 prints Sierpinski's triangle, and a fast starts it again" {
-  var diary = Diary()
-  diary.follow(Routine { care: :fast, interval: 4 }, 5)
+  diary = diary_after(each_multiple(:fast, 4), 5)
   shell = Shell(row_of([36]), Rule.numbered(90), diary)
   expect shell.rows == [
     row_of([36]),

@@ -1,7 +1,7 @@
 // A snail is the egg that it came from, and the care that it has had since.
 import json { Json }
 import random { Rng }
-import ./diary { Age, Diary, Routine }
+import ./diary { Age, Diary }
 import ./genome { Genome }
 import ./looks { Looks }
 import ./row { Cell, Rule, lip_cells, row_of }
@@ -98,7 +98,7 @@ pub fn Egg.preview(self, days: Age) -> Shell {
   claim result.diary.age == days and every day in 1..=days { result.diary.care_on(day) == :graze }
 
   var diary = Diary()
-  diary.follow(Routine {}, days)
+  diary.follow(days)
   Shell(row_of(@speckles), @genome.rule, diary)
 }
 

@@ -11,7 +11,7 @@ import ./wild
 const clutch_size = 6
 
 // An id is never used again, even after its snail has been released.
-pub type Tank { pub readonly snails: List<Snail>, next_id: Size }
+pub type Tank { pub readonly snails: List<Snail>, next_id: Size, plan_changes: Size = 0 }
   claim every snail in @snails { snail.id < @next_id }
   claim are_in_order(@snails)
   claim has_wild_pair(@snails)
@@ -22,6 +22,8 @@ pub type Tank { pub readonly snails: List<Snail>, next_id: Size }
   claim every method except [release] {
     @snails.size >= old @snails.size and every at, was in old @snails { @snails[at].id == was.id }
   }
+  // Only planning and care by hand change what's due on any day.
+  claim every method except [plan, care_for] { @keeps_plans(old self) }
   // A tank never changes without making progress, so its progress tells it from every earlier one.
   claim every method {
     identical(self, old self) or @progress() > (old self).progress()
@@ -30,15 +32,17 @@ pub type Tank { pub readonly snails: List<Snail>, next_id: Size }
 pub Tank is Json
 
 // A tank as it's saved, which may have been changed by hand since.
-pub data SavedTank is Json { snails: List<Snail>, next_id: Size }
+pub data SavedTank is Json { snails: List<Snail>, next_id: Size, plan_changes: Size = 0 }
 
 pub Tank is StandIn {
-  fn stand_in(self) -> SavedTank { SavedTank { snails: @snails, next_id: @next_id } }
+  fn stand_in(self) -> SavedTank {
+    SavedTank { snails: @snails, next_id: @next_id, plan_changes: @plan_changes }
+  }
 
   fn from_stand_in(take saved: SavedTank) -> Tank? {
-    SavedTank { snails, next_id } = take saved
+    SavedTank { snails, next_id, plan_changes } = take saved
     if snails.any(snail => snail.id >= next_id) or not register.is_sound(snails) { return none }
-    Tank { snails, next_id }
+    Tank { snails, next_id, plan_changes }
   }
 }
 
@@ -49,9 +53,17 @@ pub spec fn Tank.continues(self, earlier: Tank) -> Bool {
   }
 }
 
-// How many snails have hatched, how many have been released, and how many days the rest have had.
-pub fn Tank.progress(self) -> (Int, Int, Int) {
-  (@next_id, Int(@next_id) - @snails.size, @snails.sum(snail => Int(snail.diary.age)))
+pub spec fn Tank.keeps_plans(self, earlier: Tank) -> Bool {
+  every snail in @snails {
+    every was in earlier.snails { was.id != snail.id or snail.diary.keeps_plan(was.diary) }
+  }
+}
+
+// How many snails have hatched, how many have been released, how many days the rest have had, and
+// how many times a plan has been changed.
+pub fn Tank.progress(self) -> (Int, Int, Int, Int) {
+  days = @snails.sum(snail => Int(snail.diary.age))
+  (@next_id, Int(@next_id) - @snails.size, days, @plan_changes)
 }
 
 pub fn Tank.new() -> Tank {
@@ -134,7 +146,10 @@ pub fn Tank.hatch(edit self, egg: Egg) -> Size? {
   claim result is none or identical(@snails, old @snails + [@newest()])
   claim every snail in old @snails { snail.id != result }
   claim if result is some(id) {
-    @newest().id == id and @newest().egg == egg and @newest().diary.age == 0
+    @newest().id == id
+      and @newest().egg == egg
+      and @newest().diary.age == 0
+      and every day in 1..=360 { @newest().diary.care_due(day) == :graze }
   }
 
   if not @has_parents_of(egg) or @is_out_of_ids() { return none }
@@ -149,7 +164,7 @@ spec fn are_others_untouched(before: [Snail], after: [Snail], id: Int) -> Bool {
     and every at, was in before { was.id == id or identical(after[at], was) }
 }
 
-// Gives one snail one day of care.
+// Gives one snail one day of care, in place of what was planned for that day alone.
 pub fn Tank.care_for(edit self, id: Int, care: Care) {
   claim never panics
   claim are_others_untouched(old @snails, @snails, id)
@@ -157,6 +172,9 @@ pub fn Tank.care_for(edit self, id: Int, care: Care) {
     if was.id == id and was.diary.age < 360 {
       @snails[at].diary.age == was.diary.age + 1
         and @snails[at].diary.care_on(was.diary.age + 1) == care
+        and every day in was.diary.age + 2..=360 {
+          @snails[at].diary.care_due(day) == was.diary.care_due(day)
+        }
     }
   }
 
@@ -164,7 +182,8 @@ pub fn Tank.care_for(edit self, id: Int, care: Care) {
   @snails[at].diary.add(care)
 }
 
-pub fn Tank.follow(edit self, id: Int, routine: Routine, days: Int) {
+// Grows one snail by its plan.
+pub fn Tank.follow(edit self, id: Int, days: Int) {
   claim never panics
   claim are_others_untouched(old @snails, @snails, id)
   claim every at, was in old @snails {
@@ -172,13 +191,39 @@ pub fn Tank.follow(edit self, id: Int, routine: Routine, days: Int) {
       diary = @snails[at].diary
       diary.age == (was.diary.age + days).clamp(was.diary.age, 360)
         and every day in was.diary.age + 1..=diary.age {
-          diary.care_on(day) == if day % routine.interval == 0 { routine.care } else { :graze }
+          diary.care_on(day) == was.diary.care_due(day)
         }
     }
   }
 
   at = @snails.find_where(snail => snail.id == id) else return
-  @snails[at].diary.follow(routine, days)
+  @snails[at].diary.follow(days)
+}
+
+// Returns how many days it planned. It's none if the snail has gone, or if a save that was edited
+// by hand leaves no room to count another change.
+pub fn Tank.plan(edit self, id: Int, routine: Routine) -> Int? {
+  claim never panics
+  claim (result is none) == ((old self).get(id) is none or old @plan_changes == 1 << 56)
+  claim if result is none or result == 0 { identical(self, old self) }
+  claim are_others_untouched(old @snails, @snails, id)
+  claim every at, was in old @snails {
+    if was.id == id and result is some(planned) {
+      @snails[at].diary.adds_routine(was.diary, routine)
+        and planned == range_list(was.diary.age + 1, 361).count(day => routine.falls_on(day))
+    }
+  }
+
+  at = try @snails.find_where(snail => snail.id == id)
+  plan_changes = try Size.of(Int(@plan_changes) + 1)
+  var diary = @snails[at].diary
+  planned = diary.plan_routine(routine)
+  if planned > 0 {
+    @snails[at].diary = diary
+    @plan_changes = plan_changes
+  }
+
+  planned
 }
 
 // The wild snails stay, so that there's always a pair to cross.

@@ -36,7 +36,7 @@ test "care reaches only the snail that it's for" {
   var tank = Tank()
   id = tank.hatch(egg_of(tank, 0, 1)) else panic("its parents are here")
   tank.care_for(id, :fast)
-  tank.follow(id, Routine {}, 9)
+  tank.follow(id, 9)
   tank.care_for(99, :fast)
   expect tank.snails.map(snail => snail.diary.age) == [360, 360, 360, 360, 360, 150, 10]
 }
@@ -63,33 +63,70 @@ test "a wild snail stands in for a parent that's missing, young or chosen twice"
 // These reach a wild snail that's grown, one that isn't, a few hatchlings and some that are
 // missing.
 type SomeId = Int where 4 <= it <= 8
-type Step = breed(SomeId, SomeId) | tend(SomeId, Care) | finish(SomeId, Routine) | release(SomeId)
+
+type Step =
+  | breed(SomeId, SomeId)
+  | tend(SomeId, Care)
+  | plan(SomeId, Routine)
+  | grow(SomeId, u8)
+  | finish(SomeId)
+  | release(SomeId)
+
 type Steps = List<Step> where it.size <= 24
+
+// The days that a snail has had, and those that it has still to have.
+data Life { past: List<Care>, future: List<Care> }
+
+fn Life.pass(edit self, days: Int) {
+  for _ in 0..min(days, @future.size) { @past.push(@future.remove(0)) }
+}
+
+fn Life.plan(edit self, routine: Routine) -> Int {
+  var day: Int = routine.first, planned = 0
+  while day <= routine.last {
+    if day > @past.size {
+      @future[day - @past.size - 1] = routine.care
+      planned += 1
+    }
+
+    day += routine.interval
+  }
+
+  planned
+}
 
 test "a tank agrees with plain lists of care, and is read back after every step" (
   steps: Steps,
   seed: u8,
 ) {
   var tank = Tank(), rng = random.new(seed)
-  var lives: List<List<Care>?> = tank.snails.map(snail => some(days_of(snail)))
+  var lives: List<Life?> = tank.snails.map(snail => some(life_of(snail)))
   for step in steps {
     match step {
       :breed(mother_id, father_id) => {
         egg = tank.lay_clutch(mother_id, father_id, rng.below(1000))[5]
         expect tank.hatch(egg) == lives.size
-        lives.push(List<Care>())
+        lives.push(Life { past: [], future: List.filled(360, Care.graze) })
       }
       :tend(id, care) => {
         tank.care_for(id, care)
-        if id < lives.size and edit lives[id] is some(life) and life.size < 360 { life.push(care) }
-      }
-      :finish(id, routine) => {
-        tank.follow(id, routine, 360)
-        if id < lives.size and edit lives[id] is some(life) {
-          for day in life.size + 1..=360 {
-            life.push(if day % routine.interval == 0 { routine.care } else { :graze })
-          }
+        if id < lives.size and edit lives[id] is some(life) and life.past.size < 360 {
+          life.future[0] = care
+          life.pass(1)
         }
+      }
+      :plan(id, routine) => {
+        var planned: Int? = none
+        if id < lives.size and edit lives[id] is some(life) { planned = life.plan(routine) }
+        expect tank.plan(id, routine) == planned
+      }
+      :grow(id, days) => {
+        tank.follow(id, days)
+        if id < lives.size and edit lives[id] is some(life) { life.pass(days) }
+      }
+      :finish(id) => {
+        tank.follow(id, 360)
+        if id < lives.size and edit lives[id] is some(life) { life.pass(360) }
       }
       :release(id) => {
         tank.release(id)
@@ -97,13 +134,27 @@ test "a tank agrees with plain lists of care, and is read back after every step"
       }
     }
 
-    expect List.filled_by(lives.size, id => tank.get(id).map(days_of)) == lives
+    expect List.filled_by(lives.size, id => tank.get(id).map(life_of)) == lives
     expect json.try_decode<Tank>(json.encode(tank)) == tank
   }
 }
 
-fn days_of(snail: Snail) -> List<Care> {
-  List.filled_by(snail.diary.age, past => snail.diary.care_on(past + 1))
+fn life_of(snail: Snail) -> Life {
+  diary = snail.diary
+  Life {
+    past: List.filled_by(diary.age, past => diary.care_on(past + 1)),
+    future: List.filled_by(360 - diary.age, ahead => diary.care_due(diary.age + ahead + 1)),
+  }
+}
+
+test "a plan that's changed back still leaves the tank with progress that it never had" {
+  var tank = Tank(), seen = Set.of([Tank().progress()])
+  for care in [Care.fast, Care.graze, Care.fast] {
+    expect tank.plan(5, Routine { care }) == 210
+    seen.add(tank.progress())
+  }
+
+  expect seen.size == 4
 }
 
 test "a tank reads back as it was saved" {
@@ -122,7 +173,11 @@ test "a tank that the first release saved is still read, and prints the same she
   expect tank.snails.map(snail => snail.rule().number()) == [30, 170, 178, 73, 90, 126, 10, 11]
   expect tank.snails.map(snail => snail.shell().rows.sum(row => row.count(is_on => is_on)))
     == [12283, 7220, 12395, 10059, 9678, 3271, 1668, 9]
-  expect json.encode(tank) == first_release.utf8_lossy().replace("\n", "")
+  expect json.encode(tank)
+    == first_release.utf8_lossy()
+      .replace("\n", "")
+      .replace("]}}", `],"plan":[]}}`)
+      .replace(`"next_id":9`, `"next_id":9,"plan_changes":0`)
 }
 
 fn is_read_after(tamper: fn(edit SavedTank)) -> Bool {

@@ -2,9 +2,6 @@
 import icons { Icon }
 import ../keeper { Pace }
 import ../rules/care { Care }
-import ../rules/diary { Interval, Routine }
-
-const intervals: List<Interval> = [6, 12, 18, 24, 36, 60, 90]
 
 pub view CareIcon(care: Care) {
   match care {
@@ -32,7 +29,6 @@ pub view CarePanel() {
         </button>
       }
     </div>
-    <RoutinePicker/>
   </section>
 }
 
@@ -53,30 +49,6 @@ view Timekeeping() {
       for pace in Pace.all { <option value={pace.name}>{pace.label}</option> }
     </select>
     <button on.click={keeper.finish()}>"Finish"</button>
-  </div>
-}
-
-view RoutinePicker() {
-  <div class="line">
-    <select
-      aria-label="Routine"
-      value={keeper.routine.care}
-      on.change={keeper.set_routine(Routine { ..keeper.routine, care: value })}
-    >
-      for care in Care.all {
-        <option value={care.name}>
-          if care == :graze { "No routine" } else { "Routine {care.name}" }
-        </option>
-      }
-    </select>
-    <select
-      aria-label="How often"
-      disabled={keeper.routine.care == :graze}
-      value={keeper.routine.interval}
-      on.change={keeper.set_routine(Routine { ..keeper.routine, interval: value })}
-    >
-      for days in intervals { <option value="{days}">"every {days} days"</option> }
-    </select>
   </div>
 }
 

@@ -6,6 +6,7 @@ import ../rules/diary { days_to_grow }
 import ../rules/explain { Place }
 import ./care_panel { CarePanel, CareTally }
 import ./grown_panel { GrownPanel }
+import ./plan_panel { PlanPanel }
 import ./rule_table { OriginKey, RuleTable }
 import ./shelf { Shelf }
 import ./strip { Strip }
@@ -40,7 +41,12 @@ view SnailOnShow() {
   <Strip probe={edit @probe}/>
   <div class="panel notes" tabindex="-1">
     <AgeGauge/>
-    if keeper.snail.is_grown() { <GrownPanel/> } else { <CarePanel/> }
+    if keeper.snail.is_grown() {
+      <GrownPanel/>
+    } else {
+      <CarePanel/>
+      <PlanPanel/>
+    }
     <CareTally/>
     <section class="heredity">
       <h3>"Inherited table {keeper.snail.rule().number()}"</h3>
