@@ -149,7 +149,8 @@ test "one arrow key undoes the turn of its opposite" {
 
 fn is_lip_in_view(tab: BrowserTab) -> Bool {
   (strip, window) = (tab.bounding_box(css("#strip")), tab.bounding_box(css(".scroller")))
-  window.y < strip.y + strip.height <= window.y + window.height
+  age = text_of(tab, "#age").words().list()[1].to_int() else panic("the day is shown")
+  window.y < strip.y + strip.height * F64(age + 1) / 361.0 <= window.y + window.height
 }
 
 test "the lip is in view at first, and stays there as the shell grows" {
@@ -161,6 +162,13 @@ test "the lip is in view at first, and stays there as the shell grows" {
   expect is_lip_in_view(tab)
   tab.click("Grow")
   wait(1050ms)
+  expect is_lip_in_view(tab)
+  tab.click("Finish")
+  expect is_lip_in_view(tab)
+  tab.resize(1700, 1200)
+  tab.click("Tamsin")
+  tab.resize(1700, 700)
+  wait(100ms)
   expect is_lip_in_view(tab)
 }
 

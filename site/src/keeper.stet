@@ -21,7 +21,10 @@ var chosen_id = @tank.newest().id
 
 // If the chosen snail is released, here or in another tab, the newest becomes the chosen one.
 pub live snail = @tank.get(@chosen_id) else @tank.newest()
-pub live shell = @snail.shell()
+
+// The forecast begins with the rows that are printed, so its shell serves for those too.
+pub live forecast = @snail.forecast()
+pub live whole_shell = @forecast.shell()
 
 // The snail on show is the chosen one, so no change to the other snails can displace it.
 tested claim @snail.id == @chosen_id

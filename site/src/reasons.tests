@@ -23,8 +23,7 @@ test "the keys reach a cell, and care that overruled the table is named" {
   tab.click("Feast")
   tab.click("Feast")
   tab.press_in(css(".scroller"), "up")
-  tab.press("down")
-  tab.press("left")
+  for key in ["up", "down", "left"] { tab.press(key) }
   expect text_of(tab, "#reason")
     == "Day 152, cell 36: on-on-on gives off, from a wild father. But the feast turned it on."
   tab.click("Tamsin")
@@ -53,4 +52,12 @@ test "the table is drawn as its number says" {
       .join(""),
   )
   expect drawn.join(" ") == "###. ##.. #.#. #..# .### .#.# ..## ...."
+}
+
+test "the keys stop at the last day" {
+  tab = open_tab("/")
+  tab.click("Tamsin")
+  tab.press_in(css(".scroller"), "up")
+  tab.press("down")
+  expect tab.has_text(css("#reason"), "Day 360, cell 37:")
 }

@@ -36,18 +36,24 @@ pub fn describe_entry(egg: Egg, entry: Entry) -> Text {
 }
 
 // It's none if the shell has no such row.
-pub fn describe_cell(egg: Egg, shell: Shell, place: Place) -> Text? {
+pub fn describe_cell(egg: Egg, shell: Shell, place: Place, is_forecast: Bool = false) -> Text? {
   is_on = (try shell.rows.get(place.day))[place.cell]
   opening = "Day {place.day}, cell {place.cell + 1}"
   entry =
     entry_used(shell, place) else return "{opening} was {state(is_on)} when the snail hatched."
 
-  var text = "{opening}: {describe_entry(egg, entry)}."
+  (when, turned, left) = if is_forecast {
+    (", still to come", "would turn", "would leave")
+  } else {
+    ("", "turned", "left")
+  }
+
+  var text = "{opening}{when}: {describe_entry(egg, entry)}."
   care = shell.diary.care_on(place.day)
   if is_on != shell.rule.entries[entry] {
-    text.add(" But the {care.name} turned it {state(is_on)}.")
+    text.add(" But the {care.name} {turned} it {state(is_on)}.")
   } else if care != :graze {
-    text.add(" The {care.name} left it {state(is_on)}.")
+    text.add(" The {care.name} {left} it {state(is_on)}.")
   }
 
   text

@@ -1,7 +1,7 @@
 // A snail is the egg that it came from, and the care that it has had since.
 import json { Json }
 import random { Rng }
-import ./diary { Age, Diary }
+import ./diary { Age, Diary, days_to_grow }
 import ./genome { Genome }
 import ./looks { Looks }
 import ./row { Cell, Rule, lip_cells, row_of }
@@ -70,6 +70,24 @@ pub proof fn growing_keeps_rows(young: Snail, older: Snail, day: Size) {
 
   // Both shells have one first row and one table, and the same care up to this day.
   printed_rows_stay(young.shell(), older.shell(), day)
+}
+
+// The snail as it would be on its last day, if it kept to its plan.
+pub fn Snail.forecast(self) -> Snail {
+  claim result.continues(self) and result.diary.age == 360
+  claim every day in 1..=360 { result.diary.care_on(day) == @diary.care_due(day) }
+
+  var grown = copy self
+  grown.diary.follow(days_to_grow)
+  grown
+}
+
+// A snail prints just what was forecast, for as long as the care that's due stays the same.
+pub proof fn keeping_plan_prints_forecast(young: Snail, older: Snail, day: Size) {
+  require older.egg == young.egg and older.diary.keeps_plan(young.diary) and day <= older.diary.age
+  claim older.shell().rows[day] == young.forecast().shell().rows[day]
+
+  printed_rows_stay(young.forecast().shell(), older.shell(), day)
 }
 
 // Whether the egg has this table for the snail with this id, wherever it names that as a parent.

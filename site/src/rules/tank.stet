@@ -5,7 +5,7 @@ import ./care { Care }
 import ./diary { Diary, Routine }
 import ./register { are_in_order, has_true_pedigrees, has_wild_pair }
 import ./row { Entry }
-import ./snail { Egg, Snail, growing_keeps_rows, lay_egg }
+import ./snail { Egg, Snail, growing_keeps_rows, keeping_plan_prints_forecast, lay_egg }
 import ./wild
 
 const clutch_size = 6
@@ -267,4 +267,13 @@ pub proof fn no_row_is_repainted(earlier: Tank, later: Tank, was: Snail, now: Sn
   claim day <= now.diary.age and now.shell().rows[day] == was.shell().rows[day]
 
   growing_keeps_rows(was, now, day)
+}
+
+// However many actions come between, so long as none plans for this snail or gives it care by hand.
+pub proof fn forecast_comes_true(earlier: Tank, later: Tank, was: Snail, now: Snail, day: Size) {
+  require later.continues(earlier) and earlier.snails.has(was) and later.snails.has(now)
+  require now.id == was.id and now.diary.keeps_plan(was.diary) and day <= now.diary.age
+  claim now.shell().rows[day] == was.forecast().shell().rows[day]
+
+  keeping_plan_prints_forecast(was, now, day)
 }

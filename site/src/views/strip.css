@@ -1,9 +1,9 @@
 .strip { display: flex; flex-direction: column; gap: 4px; min-height: 0; padding: 14px 4px 10px 14px }
-.scroller { flex: 1 1 0; overflow: hidden auto; scrollbar-width: thin; scrollbar-gutter: stable }
+.scroller { flex: 1 1 0; margin-left: -14px; padding-left: 14px; overflow: hidden auto; scrollbar-width: thin; scrollbar-gutter: stable }
 
 /* The width is a multiple of 72, so that every cell is the same size. */
 .sheet { position: relative; width: 288px; max-width: calc(100% - 22px); margin-block: 10px }
-.sheet :global(canvas) { display: block; width: 100%; image-rendering: pixelated }
+.sheet :global(canvas) { display: block; width: 100%; aspect-ratio: 72 / 361; image-rendering: pixelated }
 
 .mark {
   position: absolute;
@@ -18,7 +18,35 @@
 
 .mark::before { content: ""; width: 5px; border-top: 2px solid }
 
-#start { margin: 32px 34px 0 12px; text-align: center; text-wrap: balance }
+.planned::before { border-top-style: dotted }
+
+/* The forecast is seen as if through water, which leaves its pattern clear. */
+#unprinted { position: absolute; inset-inline: 0; bottom: 0 }
+#unprinted::before { content: ""; position: absolute; inset: 0; background: #b4d8f4; mix-blend-mode: multiply }
+#unprinted::after { content: ""; position: absolute; inset: 0 0 auto -14px; border-top: 1px solid #fff }
+
+#unprinted b {
+  position: sticky;
+  top: 0;
+  float: left;
+  margin-left: -14px;
+  padding-top: 6px;
+  color: #b4d8f4;
+  font: 600 0.65rem/14px var(--font-sans);
+  letter-spacing: 0.08em;
+  writing-mode: vertical-rl;
+}
+
+#start {
+  position: sticky;
+  bottom: 10px;
+  margin: 0 34px 10px 12px;
+  padding: 8px 12px;
+  border-radius: var(--radius);
+  background: var(--popover);
+  text-align: center;
+  text-wrap: balance;
+}
 
 #probe {
   position: absolute;

@@ -1,22 +1,53 @@
-// The shell unrolled, with a mark beside each row that was disturbed. Any cell can be asked about.
+// The shell unrolled, and below its lip the forecast, with a mark beside each row that has care.
+// Any cell can be asked about.
+import browser
 import ../keeper
+import ../rules/diary { days_to_grow }
 import ../rules/explain { Place }
 import ../rules/row { lip_cells }
 import ./care_panel { CareIcon }
 import ./picture { Picture }
 
 const hint = "The newest row is at the bottom. Point at a cell to see why it's on or off."
+const growing_hint = "The shaded rows are still to come. Point at a cell to see why it's on or off."
+
+const row_count = days_to_grow + 1
+
+// A small frame shows this many printed rows, if it can do so and still show some of the forecast.
+const rows_above_lip = 61.0
 
 pub view Strip(edit probe: Place?) {
+  var frame: HTMLElement? = none
+
+  // Only a new row moves the view, so it holds still while the plan changes.
+  task follow_lip {
+    run while @frame is not none
+    restart on keeper.snail.diary.age
+
+    if @frame is some(frame) { show_lip(frame) }
+  }
+
+  task keep_lip_as_window_shrinks {
+    run while @frame is not none
+
+    loop {
+      scroller = @frame else return
+      old_height = scroller.get_bounding_client_rect().height
+      await Window.wait_for(["resize"])
+      (height, _, lip) = measure(scroller) else return
+      if height < lip <= old_height { show_lip(scroller) }
+    }
+  }
+
   <section class="panel strip">
     <h3>"The shell, unrolled"</h3>
     // The focus stops here, since the browser would scroll away from the lip to show the sheet.
     <div
       class="scroller"
-      follow={keeper.snail.id}
       tabindex="0"
       role="group"
       aria-label="Pick a cell with the arrow keys"
+      on.mount={@frame = element}
       on.keydown={
         @probe = place_after_key(@probe, event.key) else return
         event.prevent_default()
@@ -30,9 +61,12 @@ pub view Strip(edit probe: Place?) {
       >
         <Picture
           id="strip"
-          subject={:unrolled(keeper.shell.rows, keeper.snail.egg.looks)}
+          subject={:unrolled(keeper.whole_shell.rows, keeper.snail.egg.looks)}
           aria-label="{keeper.snail.name()}'s shell, unrolled"
         />
+        if not keeper.snail.is_grown() {
+          <div id="unprinted" style.top="{100.0 * printed_share()}%"><b>"Forecast"</b></div>
+        }
         <CareMarks/>
         if @probe is some(probe) {
           <span
@@ -46,18 +80,44 @@ pub view Strip(edit probe: Place?) {
         <p id="start">"Press Grow, Finish or a care button to start this shell."</p>
       }
     </div>
-    <small id="reason" class="muted" role="status">{reason_at(@probe) else hint}</small>
+    <small id="reason" class="muted" role="status">
+      {reason_at(@probe) else if keeper.snail.is_grown() { hint } else { growing_hint }}
+    </small>
   </section>
 }
 
+fn printed_share() -> F64 { F64(keeper.snail.diary.age + 1) / F64(row_count) }
+
+// The heights of the frame and of a row, and how far below the frame's top the lip is, in pixels.
+fn measure(frame: HTMLElement) -> (F64, F64, F64)? {
+  outer = frame.get_bounding_client_rect()
+  inner = (try frame.query_selector("canvas")).get_bounding_client_rect()
+  (outer.height, inner.height / F64(row_count), inner.y - outer.y + inner.height * printed_share())
+}
+
+// Scrolls no further than it takes to have rows in view on both sides of the lip. This moves only
+// the frame, where scroll_into_view would move the whole page too.
+fn show_lip(frame: HTMLElement) {
+  (height, row_height, lip) = measure(frame) else return
+  lowest = (rows_above_lip * row_height).clamp(0.5 * height, 0.8 * height)
+  frame.scroll_top += (lip - lip.clamp(0.2 * height, lowest)).round()
+}
+
+fn is_to_come(day: Int) -> Bool { day > keeper.snail.diary.age }
+
 fn reason_at(probe: Place?) -> Text? {
-  explain.describe_cell(keeper.snail.egg, keeper.shell, try probe)
+  place = try probe
+  explain.describe_cell(
+    keeper.snail.egg,
+    keeper.whole_shell,
+    place,
+    is_forecast: is_to_come(place.day),
+  )
 }
 
 fn place_under(event: PointerEvent) -> Place {
-  rows = keeper.shell.rows.size
   Place {
-    day: (F64(rows) * event.y / event.height).floor().to_int_clamped(0, rows - 1),
+    day: (F64(row_count) * event.y / event.height).floor().to_int_clamped(0, days_to_grow),
     cell: (F64(lip_cells) * event.x / event.width).floor().to_int_clamped(0, lip_cells - 1),
   }
 }
@@ -72,19 +132,22 @@ fn place_after_key(probe: Place?, key: Str) -> Place? {
     else => return none
   }
 
-  age = keeper.snail.diary.age
-  from = probe else return Place { day: age, cell: lip_cells / 2 }
-  Place { day: (from.day + down).clamp(0, age), cell: (from.cell + across).floor_mod(lip_cells) }
+  from = probe else return Place { day: keeper.snail.diary.age, cell: lip_cells / 2 }
+  Place {
+    day: (from.day + down).clamp(0, days_to_grow),
+    cell: (from.cell + across).floor_mod(lip_cells),
+  }
 }
 
 // How far down the sheet the middle of a day's row is, in percent.
-fn height_of(day: Int) -> F64 { 100.0 * (F64(day) + 0.5) / F64(keeper.shell.rows.size) }
+fn height_of(day: Int) -> F64 { 100.0 * (F64(day) + 0.5) / F64(row_count) }
 
 view CareMarks() {
-  for day, care in keeper.snail.diary.disturbances {
+  for day, care in keeper.forecast.diary.disturbances {
     <span
       class="mark care-{care.name}"
-      title="{care.label} on day {day}"
+      class.planned={is_to_come(day)}
+      title="{care.label} {if is_to_come(day) { "planned for" } else { "on" }} day {day}"
       style.top="{height_of(day)}%"
     >
       <CareIcon care={care}/>

@@ -1,6 +1,7 @@
+/* The first row's height doesn't follow the controls, or the unrolled shell would move with them. */
 .tank {
   display: grid;
-  grid-template: minmax(min(100dvh - 186px, 820px), auto) auto / minmax(0, 1fr) 342px 360px;
+  grid-template: clamp(600px, 100dvh - 186px, 820px) auto / minmax(0, 1fr) 342px 360px;
   gap: 12px;
 }
 
@@ -19,14 +20,14 @@ hgroup { position: absolute; z-index: 1; inset: 16px 20px auto; pointer-events: 
 hgroup h2 { font-size: 2rem }
 hgroup p { margin: 0; color: #c3d9dd; font-size: 0.85rem }
 .release { position: absolute; z-index: 1; top: 18px; right: 12px }
-.notes { display: flex; flex-direction: column; gap: 14px; padding: 14px; outline: none }
+.notes { display: flex; flex-direction: column; gap: 14px; padding: 14px; outline: none; overflow-y: auto; scrollbar-width: thin }
 .heredity { display: grid; gap: 6px; --cell: clamp(14px, 2.6dvh, min(21px, 5vw)) }
 .age { display: flex; align-items: center; gap: 12px }
 .age h3 { min-width: 7.2rem; font-variant-numeric: tabular-nums }
 .age progress { flex: 1 }
 
 @media (max-width: 1080px) {
-  .tank { grid-template: 420px minmax(480px, auto) / 342px minmax(0, 1fr) }
+  .tank { grid-template: 420px 600px / 342px minmax(0, 1fr) }
   .stage { grid-column: 1 / -1 }
 }
 

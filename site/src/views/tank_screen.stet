@@ -27,7 +27,11 @@ pub view TankScreen() {
 view SnailOnShow() {
   var probe: Place? = none
 
-  live entry = if @probe is some(probe) { explain.entry_used(keeper.shell, probe) } else { none }
+  live entry = if @probe is some(probe) {
+    explain.entry_used(keeper.whole_shell, probe)
+  } else {
+    none
+  }
 
   <section class="panel stage">
     <Nameplate/>

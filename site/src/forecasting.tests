@@ -1,0 +1,76 @@
+import test_tabs { BrowserTab, css, open_tab, wait }
+import ./helpers { add_routine, drawn_row, grazed, saved_tank, text_of }
+
+with test_tabs
+
+test "the forecast carries on from the lip, and changes as soon as the plan does" {
+  tab = open_tab("/")
+  before = [150, 159, 160].map(day => drawn_row(tab, day, :coral))
+  expect drawn_row(tab, 151, :coral) == grazed(before[0], 126)
+    and before[2] == grazed(before[1], 126)
+  add_routine(tab, "Fast", 1, 160, 160)
+  expect [150, 159, 160].map(day => drawn_row(tab, day, :coral))
+    == [before[0], before[1], [0, 24, 55]]
+  expect drawn_row(tab, 360, :coral) == grazed(drawn_row(tab, 359, :coral), 126)
+  expect tab.count(css(".mark.planned")) == 1
+    and tab.is_visible(css(".mark[title='Fast planned for day 160']"))
+  expect text_of(tab, "#age, #tally .care-fast") == "Day 150 of 360 | 2 fasts"
+}
+
+test "just the unprinted rows are shaded" {
+  tab = open_tab("/")
+  tab.click("Graze")
+  (strip, shade) = (tab.bounding_box(css("#strip")), tab.bounding_box(css("#unprinted")))
+  expect ((shade.y - strip.y) / 4.0).round() == 152.0 and (shade.height / 4.0).round() == 209.0
+  tab.click("Finish")
+  expect tab.count(css("#unprinted")) == 0
+}
+
+test "a snail prints its forecast, whether it's finished at once or grown across a reload" {
+  set_time_limit(120s)
+  tab = open_tab("/")
+  tab.set_frame_rate(4)
+  add_routine(tab, "Fast", 1, 160, 160)
+  forecast = saved_tank(tab).newest().forecast().shell().rows
+  if each(false, true) {
+    for time in [200ms, 9s] {
+      tab.reload()
+      tab.type("Pace", "Brisk")
+      tab.click("Grow")
+      wait(time)
+    }
+  } else {
+    tab.click("Finish")
+  }
+
+  expect saved_tank(tab).newest().shell().rows == forecast
+  expect text_of(tab, "#tally .care-fast") == "3 fasts"
+  expect text_of(tab, "#verdict") == "Repeats every 56 rows, days 195 to 360"
+}
+
+test "a forecast cell explains itself, and says that it's still to come" {
+  tab = open_tab("/")
+  add_routine(tab, "Feast", 1, 151, 152)
+  tab.focus(css(".scroller"))
+  for key in ["down", "down", "down", "left"] { tab.press(key) }
+  expect text_of(tab, "#reason")
+    == "Day 152, cell 36, still to come: on-on-on gives off, from a wild father. But the feast would turn it on."
+  for _ in 0..2 { tab.click("Feast") }
+  expect text_of(tab, "#reason")
+    == "Day 152, cell 36: on-on-on gives off, from a wild father. But the feast turned it on."
+}
+
+test "the view holds still while the plan changes, and goes back to the lip for a new row" {
+  tab = open_tab("/")
+  tab.scroll_by(css(".scroller"), 0.0, 500.0)
+  wait(500ms)
+  far_down = scrolled(tab)
+  add_routine(tab, "Chill", 7, 151, 360)
+  expect far_down > 800.0 and scrolled(tab) == far_down
+  tab.click("Graze")
+  expect scrolled(tab) < 4.0 * 151.0
+}
+
+fn scrolled(tab: BrowserTab) -> F64 {
+  tab.bounding_box(css(".scroller")).y - tab.bounding_box(css("#strip")).y
+}
