@@ -1,5 +1,5 @@
 import test_tabs { BrowserTab, css, open_tab, wait }
-import ./helpers { add_routine, text_of }
+import ./helpers { add_routine, plan_day, planned_marks, saved_tank, text_of }
 
 with test_tabs
 
@@ -58,4 +58,22 @@ test "the sentence on how to start is where the rows will be, and shows only whi
   expect text_of(tab, "#age") == "Day 0 of 360" and not tab.is_visible(how_to_start)
   tab.click("Pause")
   expect tab.is_visible(how_to_start)
+}
+
+test "a hatchling with a plan still waits, and its twin has a plan of its own" {
+  set_time_limit(120s)
+  tab = with_hatchling()
+  plan_day(tab, "chill", "1")
+  wait(10s)
+  expect text_of(tab, "#age") == "Day 0 of 360" and tab.is_visible(how_to_start)
+  for step in ["Breed", "Hatch a twin: egg 1"] { tab.click(step) }
+  expect planned_marks(tab).is_empty() and tab.value("Day") == ""
+  tab.reload()
+  tab.click("Finish")
+  expect text_of(tab, ".stage h2, #tally .care-chill") == "Nerita | 0 chills"
+  for step in ["Winkle", "Finish"] { tab.click(step) }
+  expect text_of(tab, "#tally .care-chill") == "1 chill"
+  rows = saved_tank(tab).snails[6..].map(snail => snail.shell().rows[1])
+  expect List.filled_by(72, cell => cell + 1).filter(cell => rows[0][cell - 1] != rows[1][cell - 1])
+    == [5, 14, 23, 32, 41, 50, 59, 68]
 }

@@ -50,3 +50,15 @@ pub fn add_routine(tab: BrowserTab, care: Str, interval: Int, first: Int, last: 
 
   tab.click("Plan routine")
 }
+
+pub fn plan_day(tab: BrowserTab, care: Str, day: Str) {
+  tab.type("Day", day)
+  tab.click("Plan {care}")
+}
+
+pub fn planned_marks(tab: BrowserTab) -> List<Text> {
+  List.filled_by(
+    tab.count(css(".mark.planned")),
+    at => tab.attribute(css(".mark:nth-child({at + 1} of .planned)"), "title") else panic("a mark has a title"),
+  )
+}

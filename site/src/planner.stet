@@ -1,8 +1,9 @@
 // Changes the plan of the snail on show, and says how that went.
+import widgets/dialog
 import widgets/toasts
 import ./keeper
 import ./rules/care { Care }
-import ./rules/diary { Routine }
+import ./rules/diary { Routine, days_to_grow }
 import ./rules/typed
 import ./saving
 
@@ -10,10 +11,54 @@ pub data Report { words: Text, is_refusal: Bool = false }
 
 pub var report: Report? = none
 
+// The day is kept as it was typed, so that a bad one can be refused in words.
+pub var day_text = ""
+pub live chosen_day = typed.read_day(@day_text)
+
 task start_afresh {
   restart on keeper.snail.id
 
-  @report = none
+  (@day_text, @report) = ("", none)
+}
+
+pub fn type_day(text: Str) {
+  _ = start_planning()
+  @day_text = text
+}
+
+// Asking about a printed cell isn't planning, so it leaves the snail growing.
+pub fn pick_day(day: Int) {
+  if day > keeper.snail.diary.age { keeper.pause() }
+  (@day_text, @report) = ("{day}", none)
+}
+
+// With no day chosen, either step goes to the first that can be planned.
+pub fn step_day(step: Int) {
+  first = min(keeper.snail.diary.age + 1, days_to_grow)
+  day = @chosen_day.map(chosen => (chosen + step).clamp(first, days_to_grow)) else first
+  type_day("{day}")
+}
+
+pub action plan_day(care: Care) {
+  overlap if running
+
+  id = start_planning()
+  day = @chosen_day else return refuse(id, "The day has to be a whole number from 1 to 360.")
+  if await save(id, Routine { care, first: day, last: day }) == 0 {
+    refuse(id, "Day {day} is already printed, so it can't be planned.")
+  }
+}
+
+pub action offer_to_clear() {
+  overlap if running
+
+  id = start_planning()
+  question = "Clear {keeper.snail.name()}'s plan?"
+  detail = "Every unprinted day goes back to grazing. The printed rows stay."
+  if not await dialog.confirm(question, detail, accept: "Clear it", is_destructive: true) { return }
+  if await save(id, Routine {}) is not none {
+    tell(id, Report { words: "Every unprinted day is now grazing." })
+  }
 }
 
 pub action plan_routine(care: Care, interval: Text, first: Text, last: Text) {

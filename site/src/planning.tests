@@ -1,5 +1,5 @@
 import test_tabs { css, open_tab, wait }
-import ./helpers { add_routine, saved_tank, text_of }
+import ./helpers { add_routine, plan_day, planned_marks, saved_tank, text_of }
 
 with test_tabs
 
@@ -23,4 +23,87 @@ test "a save with room for one more change of plan takes it, and then says why i
   for care in ["Fast", "Chill"] { add_routine(tab, care, 1, 200, 200) }
   expect text_of(tab, "#report") == "This tank has no room to record another change of plan."
   expect saved_tank(tab).newest().diary.care_due(200) == :fast
+}
+
+test "a day is chosen by pointer, keys or number, and can be set back to grazing" {
+  tab = open_tab("/")
+  tab.point_at(css(".sheet"), 100.0, 4.0 * 160.0 + 2.0)
+  tab.pointer_down()
+  tab.pointer_up()
+  tab.point_at(css(".sheet"), 100.0, 4.0 * 170.0 + 2.0)
+  tab.click("Plan fast")
+  expect text_of(tab, "#report, .choices [aria-pressed=true]")
+    == "Plan fast | Fast planned for day 160."
+  tab.press_in(css(".scroller"), "down")
+  tab.click("Plan chill")
+  plan_day(tab, "chill", "360")
+  expect planned_marks(tab)
+    == ["Fast planned for day 160", "Chill planned for day 161", "Chill planned for day 360"]
+  plan_day(tab, "graze", "161")
+  expect planned_marks(tab) == ["Fast planned for day 160", "Chill planned for day 360"]
+}
+
+test "the steps keep to the unprinted days, and only Show moves the view" {
+  tab = open_tab("/")
+  for _ in 0..2 { tab.click("Earlier day") }
+  expect tab.value("Day") == "151"
+  strip = tab.bounding_box(css("#strip"))
+  plan_day(tab, "fast", "359")
+  for _ in 0..2 { tab.click("Later day") }
+  expect tab.value("Day") == "360" and tab.bounding_box(css("#strip")) == strip
+  tab.click("Show this day")
+  expect tab.bounding_box(css("#chosen")).overlaps(tab.bounding_box(css(".scroller")))
+}
+
+test "planning pauses the snail and prints nothing" {
+  set_time_limit(120s)
+  tab = open_tab("/")
+  tab.type("Day", "200")
+  tab.press_in(css(".scroller"), "up")
+  tab.click("Grow")
+  match each("care", "number", "keys", "routine", "clear") {
+    "care" => tab.click("Plan fast")
+    "number" => tab.type("Day", "210")
+    "keys" => tab.press_in(css(".scroller"), "down")
+    "routine" => add_routine(tab, "Fast", 2, 151, 200)
+    else => for step in ["Clear plan", "Cancel"] { tab.click(step) }
+  }
+
+  wait(500ms)
+  expect text_of(tab, "#age") == "Day 150 of 360" and tab.is_visible("Grow")
+}
+
+test "a bad day or routine is refused in words, and Clear plan asks first" {
+  set_time_limit(120s)
+  tab = open_tab("/")
+  plan_day(tab, "fast", "160")
+  saved = saved_tank(tab)
+  plan_day(tab, "chill", "150")
+  expect text_of(tab, ".refusal") == "Day 150 is already printed, so it can't be planned."
+  for day in ["361", "200.5"] {
+    plan_day(tab, "chill", day)
+    expect text_of(tab, ".refusal") == "The day has to be a whole number from 1 to 360."
+  }
+
+  add_routine(tab, "Chill", 0, 200, 300)
+  expect text_of(tab, ".refusal") == "The interval has to be a whole number from 1 to 360."
+  add_routine(tab, "Chill", 10, 300, 200)
+  expect text_of(tab, ".refusal") == "The first day can't be after the last."
+  add_routine(tab, "Chill", 10, 10, 100)
+  expect text_of(tab, "#report") == "The routine planned 0 days."
+  for step in ["Clear plan", "Cancel"] { tab.click(step) }
+  expect saved_tank(tab) == saved and planned_marks(tab) == ["Fast planned for day 160"]
+
+  for step in ["Clear plan", "Clear it"] { tab.click(step) }
+  expect planned_marks(tab).is_empty()
+  expect text_of(tab, "#tally span") == "1 feast | 2 fasts | 0 chills"
+}
+
+test "a care button replaces the plan for the next day alone" {
+  tab = open_tab("/")
+  plan_day(tab, "chill", "151")
+  plan_day(tab, "feast", "152")
+  tab.click("Graze")
+  expect text_of(tab, "#age, #tally .care-chill") == "Day 151 of 360 | 0 chills"
+  expect planned_marks(tab) == ["Feast planned for day 152"]
 }

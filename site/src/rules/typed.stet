@@ -11,7 +11,12 @@ pub table Mistake | words: Str {
 
 fn number_in(text: Str) -> Int? { text.trim().to_int() }
 
-pub fn read_day(text: Str) -> Day? { Day.of(try number_in(text)) }
+pub fn read_day(text: Str) -> Day? {
+  spec number = number_in(text) else 0
+  claim if 1 <= number <= 360 { result == number } else { result is none }
+
+  Day.of(try number_in(text))
+}
 
 pub fn read_routine(care: Care, interval: Str, first: Str, last: Str) -> Routine {
   spec gap = number_in(interval) else 0

@@ -1,15 +1,69 @@
 // The controls that plan a growing snail's care. None of them prints a row.
+import icons { Icon }
+import ../keeper
 import ../planner
 import ../rules/care { Care }
 
 pub view PlanPanel() {
   <section aria-label="Plan">
     <h3>"Plan ahead"</h3>
+    <DayPicker/>
+    <div class="choices">
+      for care in Care.all {
+        <button
+          class="plain care-{care.name}"
+          aria-pressed={planned_care() == care}
+          on.click={planner.plan_day(care)}
+        >
+          "Plan {care.name}"
+        </button>
+      }
+    </div>
     <small id="report" role="status" class.refusal={planner.report?.is_refusal == true}>
-      {planner.report?.words else ""}
+      {planner.report?.words else describe_day()}
     </small>
     <RoutineForm/>
   </section>
+}
+
+// It's none unless an unprinted day is chosen.
+fn planned_care() -> Care? {
+  day = try planner.chosen_day
+  if day > keeper.snail.diary.age { keeper.snail.diary.care_due(day) } else { none }
+}
+
+fn describe_day() -> Text {
+  day = planner.chosen_day else return "Choose a day on the shell, or type its number."
+  care = planned_care() else return "Day {day} is printed."
+  if care == :graze { "Grazing planned for day {day}." } else { "{care.label} planned for day {day}." }
+}
+
+view DayPicker() {
+  <div class="day">
+    <label for="day">"Day"</label>
+    <button class="icon" aria-label="Earlier day" on.click={planner.step_day(-1)}>
+      <Icon name={icons.minus}/>
+    </button>
+    <input
+      id="day"
+      inputmode="numeric"
+      autocomplete="off"
+      value={planner.day_text}
+      on.input={planner.type_day(value)}
+    />
+    <button class="icon" aria-label="Later day" on.click={planner.step_day(1)}>
+      <Icon name={icons.plus}/>
+    </button>
+    <button
+      class="ghost small"
+      aria-label="Show this day"
+      disabled={planner.chosen_day is none}
+      on.click={Window.scroll_into_view("chosen")}
+    >
+      "Show"
+    </button>
+    <button class="ghost small" on.click={planner.offer_to_clear()}>"Clear plan"</button>
+  </div>
 }
 
 view RoutineForm() {

@@ -37,6 +37,16 @@
   writing-mode: vertical-rl;
 }
 
+#chosen {
+  position: absolute;
+  inset-inline: 0;
+  height: calc(100% / 361);
+  box-shadow: 0 0 0 1px #fff;
+  translate: 0 -50%;
+  scroll-margin-block: 40px 160px;
+  pointer-events: none;
+}
+
 #start {
   position: sticky;
   bottom: 10px;

@@ -2,6 +2,7 @@
 // Any cell can be asked about.
 import browser
 import ../keeper
+import ../planner
 import ../rules/diary { days_to_grow }
 import ../rules/explain { Place }
 import ../rules/row { lip_cells }
@@ -39,6 +40,11 @@ pub view Strip(edit probe: Place?) {
     }
   }
 
+  fn pick(place: Place) {
+    @probe = place
+    planner.pick_day(place.day)
+  }
+
   <section class="panel strip">
     <h3>"The shell, unrolled"</h3>
     // The focus stops here, since the browser would scroll away from the lip to show the sheet.
@@ -46,10 +52,10 @@ pub view Strip(edit probe: Place?) {
       class="scroller"
       tabindex="0"
       role="group"
-      aria-label="Pick a cell with the arrow keys"
+      aria-label="Pick a cell and its day with the arrow keys"
       on.mount={@frame = element}
       on.keydown={
-        @probe = place_after_key(@probe, event.key) else return
+        pick(place_after_key(@probe, event.key) else return)
         event.prevent_default()
         Window.scroll_into_view("probe")
       }
@@ -57,7 +63,7 @@ pub view Strip(edit probe: Place?) {
       <div
         class="sheet"
         on.pointermove={@probe = place_under(event)}
-        on.pointerup={@probe = place_under(event)}
+        on.pointerup={if event.button == 0 { pick(place_under(event)) }}
       >
         <Picture
           id="strip"
@@ -66,6 +72,7 @@ pub view Strip(edit probe: Place?) {
         />
         if not keeper.snail.is_grown() {
           <div id="unprinted" style.top="{100.0 * printed_share()}%"><b>"Forecast"</b></div>
+          if planner.chosen_day is some(day) { <div id="chosen" style.top="{height_of(day)}%"></div> }
         }
         <CareMarks/>
         if @probe is some(probe) {
@@ -122,7 +129,8 @@ fn place_under(event: PointerEvent) -> Place {
   }
 }
 
-// The keys start from the middle of the lip. It's none for a key that isn't an arrow.
+// The keys go on from the chosen day, wherever the pointer has drifted, or else start from the middle
+// of the lip. It's none for a key that isn't an arrow.
 fn place_after_key(probe: Place?, key: Str) -> Place? {
   (across, down) = match key {
     "ArrowLeft" => (-1, 0)
@@ -132,11 +140,10 @@ fn place_after_key(probe: Place?, key: Str) -> Place? {
     else => return none
   }
 
-  from = probe else return Place { day: keeper.snail.diary.age, cell: lip_cells / 2 }
-  Place {
-    day: (from.day + down).clamp(0, days_to_grow),
-    cell: (from.cell + across).floor_mod(lip_cells),
-  }
+  cell = probe.map(place => (place.cell + across).floor_mod(lip_cells)) else lip_cells / 2
+  if planner.chosen_day is some(day) { return Place { day: min(day + down, days_to_grow), cell } }
+  from = probe else return Place { day: keeper.snail.diary.age, cell }
+  Place { day: (from.day + down).clamp(0, days_to_grow), cell }
 }
 
 // How far down the sheet the middle of a day's row is, in percent.

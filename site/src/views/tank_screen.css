@@ -20,8 +20,9 @@ hgroup { position: absolute; z-index: 1; inset: 16px 20px auto; pointer-events: 
 hgroup h2 { font-size: 2rem }
 hgroup p { margin: 0; color: #c3d9dd; font-size: 0.85rem }
 .release { position: absolute; z-index: 1; top: 18px; right: 12px }
-.notes { display: flex; flex-direction: column; gap: 14px; padding: 14px; outline: none; overflow-y: auto; scrollbar-width: thin }
+.notes { display: flex; flex-direction: column; gap: 10px; padding: 14px; outline: none; overflow-y: auto; scrollbar-width: thin }
 .heredity { display: grid; gap: 6px; --cell: clamp(14px, 2.6dvh, min(21px, 5vw)) }
+.heredity.slim { --entries-across: 8; --cell: 10px }
 .age { display: flex; align-items: center; gap: 12px }
 .age h3 { min-width: 7.2rem; font-variant-numeric: tabular-nums }
 .age progress { flex: 1 }

@@ -52,7 +52,7 @@ view SnailOnShow() {
       <PlanPanel/>
     }
     <CareTally/>
-    <section class="heredity">
+    <section class="heredity" class.slim={not keeper.snail.is_grown()}>
       <h3>"Inherited table {keeper.snail.rule().number()}"</h3>
       <small class="muted">"Three neighbors decide the cell below. Dark is on."</small>
       <RuleTable egg={keeper.snail.egg} current={@entry}/>
