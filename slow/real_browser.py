@@ -183,6 +183,25 @@ class LostWork(unittest.TestCase):
             for window in [first, second, third]:
                 self.assertEqual(window.texts("#tally span"), ["41 feasts", "2 fasts", "40 chills"])
 
+    def test_two_windows_that_plan_at_the_same_moment_lose_nothing_even_to_a_crash(self):
+        with Browser(self.profile) as browser:
+            first, second = Window(browser, self.address), Window(browser, self.address)
+            for window, care, start in [(first, "chill", 200), (second, "fast", 300)]:
+                window.run(f"""const field = document.querySelector('#day')
+                    for (let press = 0; press < 30; press++) {{
+                      setTimeout(() => {{
+                        field.value = {start} + press
+                        field.dispatchEvent(new Event('input', {{ bubbles: true }}))
+                        document.querySelector('.choices .care-{care}').click()
+                      }}, 1000 - Date.now() % 1000 + 200 * press)
+                    }}""")
+            time.sleep(10)
+        with Browser(self.profile) as browser:
+            window = Window(browser, self.address)
+            self.assertEqual(len(window.texts(".planned.care-chill")), 30)
+            self.assertEqual(len(window.texts(".planned.care-fast")), 30)
+            self.assertEqual(window.texts("#age"), ["Day 150 of 360"])
+
     def test_a_site_on_plain_http_works_without_locks(self):
         with Browser(self.profile) as browser:
             window = Window(browser, self.address.replace("127.0.0.1", "snails.test"))

@@ -1,6 +1,6 @@
 import json
 import test_tabs { BrowserTab, css, open_blank_tab, open_tab, wait }
-import ./helpers { saved_tank, text_of }
+import ./helpers { planned_marks, saved_tank, text_of }
 
 with test_tabs
 
@@ -152,6 +152,7 @@ fn with_old_save(text: Str) -> BrowserTab {
 test "a tank that an earlier release saved is carried on, and its old copy is left alone" {
   tab = with_old_save(first_release.utf8_lossy())
   expect text_of(tab, ".stage h2, #age") == "Olive | Day 1 of 360"
+  expect planned_marks(tab).is_empty()
   tab.click("Chill")
   tab.reload()
   expect text_of(tab, ".stage h2, #age") == "Olive | Day 2 of 360"

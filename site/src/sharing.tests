@@ -1,17 +1,23 @@
 // Two windows share one saved tank, and a browser can be slow to tell one what the other has saved.
 import json
 import test_tabs { BrowserTab, css, open_tab, wait }
-import ./helpers { saved_tank, text_of }
+import ./helpers { add_routine, plan_day, planned_marks, saved_tank, text_of }
+import ./rules/care { Care }
+import ./rules/diary { Routine }
 import ./rules/tank { Tank }
 
 with test_tabs
 
-type Deed = chill | grow | finish | hatch | release
+type Deed = chill | grow | finish | hatch | release | plan | routine | clear
 
-// The wild snails, with Winkle and Nerita at day 0.
+// The wild snails, with Winkle and Nerita at day 0, each with a feast planned for day 200.
 fn two_hatchlings() -> Tank {
   var tank = Tank()
   for egg in tank.lay_clutch(1, 2, 0)[..2] { _ = tank.hatch(egg) }
+  for id in [6, 7] {
+    _ = tank.plan(id, Routine { care: :feast, first: 200, last: 200 })
+  }
+
   tank
 }
 
@@ -31,13 +37,17 @@ fn ask_for(tab: BrowserTab, deed: Deed) {
     :finish => ["Finish"]
     :hatch => ["Breed", "Hatch: egg 1"]
     :release => ["Release", "Let it go"]
+    :clear => ["Clear plan", "Clear it"]
+    :plan | :routine => []
   }
 
+  if deed == :plan { plan_day(tab, "fast", "200") }
+  if deed == :routine { add_routine(tab, "Chill", 100, 100, 300) }
   for step in steps { tab.click(step) }
   wait(600ms)
 }
 
-// Each bred snail's id and age, which shows every deed.
+// Each bred snail's id and age.
 fn ages(tank: Tank) -> List<(Int, Int)> {
   tank.snails[6..].map(snail => (Int(snail.id), Int(snail.diary.age)))
 }
@@ -49,7 +59,19 @@ fn after(before: [(Int, Int)], deed: Deed, id: Int, new_id: Int) -> List<(Int, I
     :finish => before.map(((it, age)) => (it, if it == id { 360 } else { age }))
     :hatch => before + [(new_id, 0)]
     :release => before.filter(((it, _)) => it != id)
+    :plan | :routine | :clear => before
   }
+}
+
+// The care that a snail has for day 200, which shows each deed that the ages don't.
+fn day_200(tank: Tank, id: Int) -> Care? { tank.get(id).map(snail => snail.diary.care_due(200)) }
+
+table day_200_after(deed: Deed) -> Care? {
+  :plan    => :fast
+  :routine => :chill
+  :clear   => :graze
+  :release => none
+  else     => :feast
 }
 
 // Has the first window do something, and then holds back its save, which this returns. Until that's
@@ -75,6 +97,7 @@ test "whatever two windows do, neither saves over the other while the news is on
   wait(100ms)
   between = after(ages(two_hatchlings()), earlier, 6, new_id: 8)
   expect ages(saved_tank(second)) == after(between, later, 7, new_id: 8)
+  expect [6, 7].map(id => day_200(saved_tank(second), id)) == [earlier, later].map(day_200_after)
 }
 
 test "a window that waits in vain says so, and does nothing, then or later" {
@@ -82,14 +105,14 @@ test "a window that waits in vain says so, and does nothing, then or later" {
   refusal = "Another window is still saving your snails, so that wasn't done. Please try again."
   (first, second) = (window_showing("Winkle"), window_showing("Nerita"))
   news = do_with_late_news(first, :chill)
-  ask_for(second, each(Deed.grow, Deed.hatch))
+  ask_for(second, each(Deed.grow, Deed.hatch, Deed.plan))
   expect not second.is_visible(refusal)
   wait(3s)
   expect second.texts(css("[data-kind=error]")).size == 1 and second.is_visible(refusal)
 
   second.store(:unsent, "tank", news)
   wait(1s)
-  expect ages(saved_tank(second)) == [(6, 1), (7, 0)]
+  expect ages(saved_tank(second)) == [(6, 1), (7, 0)] and day_200(saved_tank(second), 7) == :feast
 }
 
 test "presses that wait are done in order, to the snail that was on show, and Pause drops a day" {
@@ -147,5 +170,47 @@ test "each deed changes only its own snail, in the tank as it was last saved" {
   ask_for(tab, Deed.all[deed])
   tank = saved_tank(tab)
   expect ages(tank) == after(ages(last_saved), Deed.all[deed], 6, new_id: 9)
+  expect day_200(tank, 6) == day_200_after(Deed.all[deed])
   expect last_saved.snails.all(snail => snail.id == 6 or tank.get(snail.id) == snail)
+}
+
+// The first window does something to Pip, and the second plans a chill before the news arrives.
+fn chill_unaware(first: BrowserTab, second: BrowserTab, day: Str, deed: fn()) {
+  before = json.encode(saved_tank(first))
+  deed()
+  news = json.encode(saved_tank(first))
+  first.store(:unsent, "tank", before)
+  plan_day(second, "chill", day)
+  wait(200ms)
+  second.store(:unsent, "tank", news)
+  wait(100ms)
+}
+
+test "two windows' plans are both kept, and a day that the other has printed is refused" {
+  set_time_limit(120s)
+  (first, second) = (open_tab("/"), open_tab("/"))
+  first.store(:unsent, "tank", json.encode(Tank()))
+  chill_unaware(first, second, "210", () => plan_day(first, "fast", "200"))
+  for tab in [first, second] {
+    expect planned_marks(tab) == ["Fast planned for day 200", "Chill planned for day 210"]
+  }
+
+  chill_unaware(first, second, "151", () => first.click("Graze"))
+  refusal = "Day 151 is already printed, so it can't be planned."
+  expect text_of(second, "#age, .refusal") == "Day 151 of 360 | {refusal}"
+  expect saved_tank(second).newest().diary.care_on(151) == :graze
+
+  // The controls go once the snail is grown, so this refusal has to be shown elsewhere.
+  chill_unaware(first, second, "300", () => first.click("Finish"))
+  expect second.is_visible("Day 300 is already printed, so it can't be planned.")
+  expect text_of(second, "#tally span") == "1 feast | 3 fasts | 1 chill"
+}
+
+test "planning for a snail that another window has released is refused in words" {
+  tab = window_showing("Winkle")
+  var tank = two_hatchlings()
+  tank.release(6)
+  tab.store(:unsent, "tank", json.encode(tank), is_heard: false)
+  plan_day(tab, "fast", "200")
+  expect tab.is_visible("That snail has left the tank.") and saved_tank(tab) == tank
 }
