@@ -1,5 +1,5 @@
-import test_tabs { BrowserTab, css, open_tab, wait }
-import ./helpers { add_routine, drawn_row, grazed, saved_tank, text_of }
+import test_tabs { BrowserTab, TestColor, css, open_tab, wait }
+import ./helpers { add_routine, drawn_row, grazed, plan_day, saved_tank, text_of }
 
 with test_tabs
 
@@ -73,4 +73,43 @@ test "the view holds still while the plan changes, and goes back to the lip for 
 
 fn scrolled(tab: BrowserTab) -> F64 {
   tab.bounding_box(css(".scroller")).y - tab.bounding_box(css("#strip")).y
+}
+
+test "the forecast names a family and a repeat, which the catalog lists only once they're printed" {
+  set_time_limit(120s)
+  tab = open_tab("/")
+  expect text_of(tab, "#outlook") == "Forecast: it would be Triangles, with no repeat."
+  plan_day(tab, "fast", "160")
+  expect text_of(tab, "#outlook")
+    == "Forecast: it would be Triangles, repeating every 56 rows, days 195 to 360."
+  tab.click("Breed")
+  expect tab.count(css(".parent [aria-label=Pip]")) == 0
+  tab.click("Catalog")
+  expect tab.count(css("tbody tr")) == 5
+  for step in ["Tank", "Finish"] { tab.click(step) }
+  expect tab.count(css("#outlook")) == 0
+  tab.click("Catalog")
+  expect tab.texts(css("tbody tr"))[0]
+    == "Pip Triangles Repeats every 56 rows, days 195 to 360 126 0"
+}
+
+fn spiral_colors(tab: BrowserTab) -> List<TestColor> {
+  wait(300ms)
+  List.filled_by(12, step => tab.color_at(css("#spiral"), 130.0 + 20.0 * F64(step), 250.0))
+}
+
+test "a switch shows the spiral that Finish then prints, and labels it a forecast" {
+  set_time_limit(120s)
+  tab = open_tab("/")
+  printed = spiral_colors(tab)
+  expect not tab.is_visible("Forecast for day 360")
+  tab.click("As planned")
+  grazing = spiral_colors(tab)
+  plan_day(tab, "fast", "160")
+  forecast = spiral_colors(tab)
+  expect printed != grazing and grazing != forecast and tab.is_visible("Forecast for day 360")
+  tab.click("As planned")
+  expect spiral_colors(tab) == printed
+  for step in ["As planned", "Finish"] { tab.click(step) }
+  expect spiral_colors(tab) == forecast and not tab.is_visible("Forecast for day 360")
 }

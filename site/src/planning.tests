@@ -7,6 +7,9 @@ test "routines fill the plan, and a later one replaces an earlier one on its own
   tab = open_tab("/")
   add_routine(tab, "Fast", 12, 12, 360)
   expect text_of(tab, "#report") == "The routine planned 18 days."
+  expect planned_marks(tab)[0] == "Fast planned for day 156"
+  expect text_of(tab, "#outlook")
+    == "Forecast: it would be Triangles, repeating every 24 rows, days 168 to 360."
   add_routine(tab, "Chill", 60, 180, 300)
   expect text_of(tab, "#report") == "The routine planned 3 days."
   tab.reload()
@@ -96,6 +99,7 @@ test "a bad day or routine is refused in words, and Clear plan asks first" {
 
   for step in ["Clear plan", "Clear it"] { tab.click(step) }
   expect planned_marks(tab).is_empty()
+    and text_of(tab, "#outlook") == "Forecast: it would be Triangles, with no repeat."
   expect text_of(tab, "#tally span") == "1 feast | 2 fasts | 0 chills"
 }
 
@@ -103,7 +107,10 @@ test "a care button replaces the plan for the next day alone" {
   tab = open_tab("/")
   plan_day(tab, "chill", "151")
   plan_day(tab, "feast", "152")
+  expect text_of(tab, "#outlook") == "Forecast: it would be Triangles, with no repeat."
   tab.click("Graze")
   expect text_of(tab, "#age, #tally .care-chill") == "Day 151 of 360 | 0 chills"
   expect planned_marks(tab) == ["Feast planned for day 152"]
+  expect text_of(tab, "#outlook")
+    == "Forecast: it would be Triangles, repeating every 56 rows, days 215 to 360."
 }

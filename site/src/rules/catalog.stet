@@ -1,7 +1,7 @@
 // What the catalog says about a finished shell.
 import fields
 import ./family { Family, classify }
-import ./repeat { is_best, never_repeats }
+import ./repeat { Repeat, is_best, never_repeats }
 import ./row { Row }
 import ./snail { Snail }
 
@@ -58,6 +58,25 @@ fn judge(rows: [Row]) -> (Int?, Text) {
   claim is_true_of(rows, result.0, result.1)
 
   found = repeat.find(rows) else return (none, no_repeat)
+  (found.period, "Repeats {describe(found)}")
+}
+
+// What the catalog would say of a shell that has yet to be finished.
+pub fn forecast_for(rows: [Row]) -> Text {
+  claim if repeat.find(rows) is some(found) {
+    spec motif = if found.period == 1 { "row" } else { "{found.period} rows" }
+    result
+      == "Forecast: it would be {classify(rows).label}, repeating every {motif}, days {found.first} to {found.end - 1}."
+  } else {
+    result == "Forecast: it would be {classify(rows).label}, with no repeat."
+  }
+
+  opening = "Forecast: it would be {classify(rows).label}"
+  found = repeat.find(rows) else return "{opening}, with no repeat."
+  "{opening}, repeating {describe(found)}."
+}
+
+fn describe(found: Repeat) -> Text {
   motif = if found.period == 1 { "row" } else { "{found.period} rows" }
-  (found.period, "Repeats every {motif}, days {found.first} to {found.end - 1}")
+  "every {motif}, days {found.first} to {found.end - 1}"
 }

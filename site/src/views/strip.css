@@ -71,3 +71,6 @@
 
 /* There's room for the longest reason, so that the sheet doesn't move under the pointer. */
 #reason { min-height: 3lh; padding-right: 10px; line-height: 1.3 }
+
+/* This keeps its two lines for the same reason, however the plan changes. */
+#outlook { min-height: 2lh; padding-right: 10px; color: #b4d8f4; font-size: 0.8rem; line-height: 1.3 }

@@ -3,6 +3,7 @@
 import browser
 import ../keeper
 import ../planner
+import ../rules/catalog
 import ../rules/diary { days_to_grow }
 import ../rules/explain { Place }
 import ../rules/row { lip_cells }
@@ -19,6 +20,8 @@ const rows_above_lip = 61.0
 
 pub view Strip(edit probe: Place?) {
   var frame: HTMLElement? = none
+
+  live outlook = catalog.forecast_for(keeper.whole_shell.rows)
 
   // Only a new row moves the view, so it holds still while the plan changes.
   task follow_lip {
@@ -47,6 +50,7 @@ pub view Strip(edit probe: Place?) {
 
   <section class="panel strip">
     <h3>"The shell, unrolled"</h3>
+    if not keeper.snail.is_grown() { <p id="outlook" role="status">{@outlook}</p> }
     // The focus stops here, since the browser would scroll away from the lip to show the sheet.
     <div
       class="scroller"

@@ -12,3 +12,15 @@
 
 footer { position: absolute; inset: auto 12px 10px 20px; display: flex; align-items: center; gap: 4px }
 footer small { flex: 1; color: #c3d9dd }
+footer label { flex: none; margin-right: 4px; font-size: 0.8rem }
+
+#forecast-label {
+  position: absolute;
+  bottom: calc(100% + 4px);
+  padding: 2px 10px;
+  border-radius: 1rem;
+  background: #b4d8f4;
+  color: var(--background);
+  font-size: 0.8rem;
+  pointer-events: none;
+}

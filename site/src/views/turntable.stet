@@ -16,9 +16,11 @@ const spin_per_second = 0.7
 pub view Turntable() {
   var rotation = Rotation {}
   var is_spinning = false
+  var wants_forecast = false
   var pointers = gestures.Pointers.new()
   var rested_at: (Rotation, Int)? = none
 
+  live is_forecast = @wants_forecast and not keeper.snail.is_grown()
   live moment = (@rotation, Int(keeper.snail.diary.age))
   live size = if @rested_at == @moment { fine_size } else { quick_size }
 
@@ -68,12 +70,16 @@ pub view Turntable() {
   >
     <Picture
       id="spiral"
-      subject={:spiral(keeper.snail, @rotation, @size)}
-      aria-label="{keeper.snail.name()}'s shell"
+      subject={:spiral(if @is_forecast { keeper.forecast } else { keeper.snail }, @rotation, @size)}
+      aria-label="{keeper.snail.name()}'s shell{if @is_forecast { ", as forecast for day 360" } else { "" }}"
     />
   </div>
   <footer>
+    if @is_forecast { <b id="forecast-label">"Forecast for day 360"</b> }
     <small>"Drag the shell to turn it."</small>
+    if not keeper.snail.is_grown() {
+      <label><input type="checkbox" role="switch" checked={edit @wants_forecast}/>"As planned"</label>
+    }
     if @rotation != (Rotation {}) {
       <button class="ghost small" on.click={reset()}>"Reset"</button>
     }
