@@ -32,7 +32,7 @@ view Page() {
     <header>
       <h1 id="top" tabindex="-1">"One Row of Shell"</h1>
       <p class="muted">
-        "A sea snail prints one row a day. Every feast, fast and cold night leaves its mark."
+        "A sea snail prints one row a day. A feast or a fast can change that row, and a chill always does."
       </p>
       <tabs.Tabs
         id="screens"

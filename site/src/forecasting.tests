@@ -1,5 +1,5 @@
 import test_tabs { BrowserTab, TestColor, css, open_tab, wait }
-import ./helpers { add_routine, drawn_row, grazed, plan_day, saved_tank, text_of }
+import ./helpers { add_routine, drawn_row, grazed, plan_day, planned_marks, saved_tank, text_of }
 
 with test_tabs
 
@@ -112,4 +112,34 @@ test "a switch shows the spiral that Finish then prints, and labels it a forecas
   expect spiral_colors(tab) == printed
   for step in ["As planned", "Finish"] { tab.click(step) }
   expect spiral_colors(tab) == forecast and not tab.is_visible("Forecast for day 360")
+}
+
+test "care that changes nothing has a mark that says so, planned or printed, and still counts" {
+  set_time_limit(120s)
+  tab = open_tab("/")
+  plan_day(tab, "fast", "160")
+  rows = saved_tank(tab).newest().forecast().shell().rows
+  plan_day(tab, "feast", "176")
+  expect planned_marks(tab)[1] == "Feast planned for day 176" and tab.count(css(".idle")) == 0
+  tab.click("Plan graze")
+  plan_day(tab, "feast", "175")
+  expect planned_marks(tab)
+    == ["Fast planned for day 160", "Feast planned for day 175 changes nothing"]
+  expect text_of(tab, "#report") == "Feast planned for day 175 changes nothing."
+  expect saved_tank(tab).newest().forecast().shell().rows == rows
+  tab.click("Finish")
+  expect tab.attribute(css(".idle"), "title") == "Feast on day 175 changed nothing"
+  expect tab.count(css(".mark[title='Fast on day 160']")) == 1
+  expect text_of(tab, "#tally .care-feast") == "2 feasts"
+}
+
+test "the longest reason doesn't move the sheet" {
+  tab = open_tab("/")
+  tab.resize(each(1280, 360), 800)
+  plan_day(tab, "fast", "160")
+  plan_day(tab, "feast", "175")
+  frame = tab.bounding_box(css(".scroller"))
+  tab.press_in(css(".scroller"), "left")
+  expect tab.has_text(css("#reason"), "The feast changes nothing in this row.")
+  expect tab.bounding_box(css(".scroller")).height == frame.height
 }

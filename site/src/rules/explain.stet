@@ -1,4 +1,4 @@
-// Says in words why a cell of a shell is on or off.
+// Says in words why a cell of a shell is on or off, and what a day's care did.
 import ./genome { Origin }
 import ./row { Cell, Entry, Rule, entry_at }
 import ./shell { Shell }
@@ -42,19 +42,29 @@ pub fn describe_cell(egg: Egg, shell: Shell, place: Place, is_forecast: Bool = f
   entry =
     entry_used(shell, place) else return "{opening} was {state(is_on)} when the snail hatched."
 
-  (when, turned, left) = if is_forecast {
-    (", still to come", "would turn", "would leave")
+  (when, turned, left, changed) = if is_forecast {
+    (", still to come", "would turn", "would leave", "changes")
   } else {
-    ("", "turned", "left")
+    ("", "turned", "left", "changed")
   }
 
-  var text = "{opening}{when}: {describe_entry(egg, entry)}."
+  text = "{opening}{when}: {describe_entry(egg, entry)}."
   care = shell.diary.care_on(place.day)
-  if is_on != shell.rule.entries[entry] {
-    text.add(" But the {care.name} {turned} it {state(is_on)}.")
-  } else if care != :graze {
-    text.add(" The {care.name} {left} it {state(is_on)}.")
+  if care == :graze { return text }
+  if shell.is_as_grazed(place.day) {
+    return "{text} The {care.name} {changed} nothing in this row."
   }
 
-  text
+  if is_on == shell.rule.entries[entry] {
+    return "{text} The {care.name} {left} it {state(is_on)}."
+  }
+
+  "{text} But the {care.name} {turned} it {state(is_on)}."
+}
+
+// The words for the mark beside a feast, a fast or a chill.
+pub fn describe_care(shell: Shell, day: Int, is_forecast: Bool) -> Text {
+  (on, changed) = if is_forecast { ("planned for", "changes") } else { ("on", "changed") }
+  text = "{shell.diary.care_on(day).label} {on} day {day}"
+  if shell.is_as_grazed(day) { "{text} {changed} nothing" } else { text }
 }

@@ -50,3 +50,19 @@ test "every cell of a disturbed row names that care, and ends with the state tha
     expect (states.last() == "on") == shell.rows[past + 1][cell]
   }
 }
+
+test "a feast or a fast that leaves the row as grazing would is said to change nothing" {
+  var diary = Diary()
+  for care in [Care.fast, Care.feast, Care.feast, Care.fast] { diary.add(care) }
+  copies = Rule.numbered(204)
+  egg = Egg { genome: Genome(copies, copies, [:mother; 8]), looks: inky, speckles: [4] }
+  shell = (Snail { id: 0, egg, diary }).shell()
+  expect [1, 2, 3, 4].map(day => describe_care(shell, day, false)) == [
+    "Fast on day 1 changed nothing",
+    "Feast on day 2",
+    "Feast on day 3 changed nothing",
+    "Fast on day 4",
+  ]
+  expect describe_cell(egg, shell, Place { day: 1, cell: 4 })
+    == "Day 1, cell 5: off-on-off gives on, from a wild mother. The fast changed nothing in this row."
+}

@@ -19,6 +19,16 @@ pub fn Shell.new(first_row: Row, rule: Rule, diary: Diary) -> Shell {
   Shell { rule, diary, rows }
 }
 
+// Whether a day's row is just what grazing would have printed, whatever care it had.
+pub fn Shell.is_as_grazed(self, day: Int) -> Bool {
+  require 1 <= day < @rows.size
+  claim result == follows(@rows[day], @rows[day - 1], @rule, :graze)
+  // A chill always shows.
+  claim if @diary.care_on(day) == :chill { not result }
+
+  @rows[day] == next_row(@rows[day - 1], @rule, :graze)
+}
+
 // The rows aren't saved, but worked out again from the diary. That never repaints a row that was
 // already printed, whatever care came after it.
 pub proof fn printed_rows_stay(young: Shell, older: Shell, day: Size) {

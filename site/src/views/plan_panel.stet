@@ -3,6 +3,7 @@ import icons { Icon }
 import ../keeper
 import ../planner
 import ../rules/care { Care }
+import ../rules/explain
 
 pub view PlanPanel() {
   <section aria-label="Plan">
@@ -35,7 +36,8 @@ fn planned_care() -> Care? {
 fn describe_day() -> Text {
   day = planner.chosen_day else return "Choose a day on the shell, or type its number."
   care = planned_care() else return "Day {day} is printed."
-  if care == :graze { "Grazing planned for day {day}." } else { "{care.label} planned for day {day}." }
+  if care == :graze { return "Grazing planned for day {day}." }
+  "{explain.describe_care(keeper.whole_shell, day, true)}."
 }
 
 view DayPicker() {

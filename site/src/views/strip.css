@@ -20,6 +20,10 @@
 
 .planned::before { border-top-style: dotted }
 
+/* Care that changed nothing is gray and struck through. */
+.mark.idle { color: #8fa3a8 }
+.idle::after { content: ""; position: absolute; right: -2px; width: 17px; border-top: 2px solid; rotate: -45deg }
+
 /* The forecast is seen as if through water, which leaves its pattern clear. */
 #unprinted { position: absolute; inset-inline: 0; bottom: 0 }
 #unprinted::before { content: ""; position: absolute; inset: 0; background: #b4d8f4; mix-blend-mode: multiply }

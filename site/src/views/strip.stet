@@ -3,6 +3,7 @@
 import browser
 import ../keeper
 import ../planner
+import ../rules/care { Care }
 import ../rules/catalog
 import ../rules/diary { days_to_grow }
 import ../rules/explain { Place }
@@ -154,14 +155,18 @@ fn place_after_key(probe: Place?, key: Str) -> Place? {
 fn height_of(day: Int) -> F64 { 100.0 * (F64(day) + 0.5) / F64(row_count) }
 
 view CareMarks() {
-  for day, care in keeper.forecast.diary.disturbances {
-    <span
-      class="mark care-{care.name}"
-      class.planned={is_to_come(day)}
-      title="{care.label} {if is_to_come(day) { "planned for" } else { "on" }} day {day}"
-      style.top="{height_of(day)}%"
-    >
-      <CareIcon care={care}/>
-    </span>
-  }
+  for day, care in keeper.forecast.diary.disturbances { <CareMark day={day} care={care} is_planned={is_to_come(day)}/> }
+}
+
+view CareMark(day: Int, care: Care, is_planned: Bool) {
+  <span
+    class="mark care-{care.name}"
+    class.planned={is_planned}
+    class.idle={keeper.whole_shell.is_as_grazed(day)}
+    role="img"
+    title={explain.describe_care(keeper.whole_shell, day, is_planned)}
+    style.top="{height_of(day)}%"
+  >
+    <CareIcon care={care}/>
+  </span>
 }
