@@ -59,6 +59,7 @@ pub fn plan_day(tab: BrowserTab, care: Str, day: Str) {
 pub fn planned_marks(tab: BrowserTab) -> List<Text> {
   List.filled_by(
     tab.count(css(".mark.planned")),
-    at => tab.attribute(css(".mark:nth-child({at + 1} of .planned)"), "title") else panic("a mark has a title"),
+    at => tab.attribute(css(".mark:nth-child({at + 1} of .planned)"), "title")
+      else panic("a mark has a title"),
   )
 }

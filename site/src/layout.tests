@@ -1,4 +1,5 @@
-import test_tabs { css, open_tab }
+import test_tabs { BrowserTab, css, open_blank_tab, open_tab, wait }
+import ./helpers { add_routine, drawn_row, planned_marks, text_of }
 
 with test_tabs
 
@@ -12,6 +13,56 @@ test "every screen fits a phone and a tablet" {
 
   for step in ["Finish", "Unroll as wallpaper"] { tab.click(step) }
   expect not tab.overflows_horizontally(css("dialog"))
+}
+
+fn phone() -> BrowserTab {
+  tab = open_blank_tab()
+  tab.add_touch_screen()
+  tab.resize(390, 800)
+  tab.visit("/")
+  wait(100ms)
+  tab
+}
+
+fn is_on_screen(tab: BrowserTab, selector: Str) -> Bool {
+  tab.bounding_boxes(css(selector)).all(box => box.y >= 0.0 and box.y + box.height <= 800.0)
+}
+
+test "a phone's first screen has 60 printed rows, some of the forecast, Grow and the care buttons" {
+  tab = phone()
+  (frame, lip) = (tab.bounding_box(css(".scroller")), tab.bounding_box(css("#unprinted")).y)
+  expect tab.bounding_box(css("#strip")).height == 4.0 * 361.0
+  expect lip - frame.y >= 4.0 * 60.0 and frame.y + frame.height - lip >= 4.0 * 15.0
+  expect is_on_screen(tab, ".scroller, .line button, .care, .day, .choices, #report")
+}
+
+test "a finger that misses its day can step to it, and see the forecast change" {
+  tab = phone()
+  strip = tab.bounding_box(css("#strip"))
+  tab.finger_down(css(".sheet"), 100.0, 4.0 * 162.0 + 2.0)
+  tab.finger_up()
+  for step in ["Earlier day", "Earlier day", "Plan fast"] { tab.tap(step) }
+  expect planned_marks(tab) == ["Fast planned for day 160"]
+    and drawn_row(tab, 160, :coral) == [0, 24, 55]
+  expect tab.bounding_box(css("#strip")) == strip and is_on_screen(tab, ".scroller, #outlook")
+  expect tab.bounding_box(css(".planned")).overlaps(tab.bounding_box(css(".scroller")))
+}
+
+test "a finger that scrolls the shell chooses no day" {
+  tab = phone()
+  strip = tab.bounding_box(css("#strip"))
+  tab.finger_down(css(".sheet"), 100.0, 4.0 * 162.0)
+  tab.finger_move(css(".sheet"), 100.0, 4.0 * 130.0)
+  tab.finger_up()
+  expect tab.bounding_box(css("#strip")).y < strip.y and tab.value("Day") == ""
+}
+
+test "a phone keeps the forecast in sight while a routine is planned" {
+  tab = phone()
+  add_routine(tab, "Fast", 12, 12, 360)
+  expect text_of(tab, "#report") == "The routine planned 18 days."
+  expect is_on_screen(tab, ".strip, #report, details")
+  expect not tab.bounding_box(css("#report")).overlaps(tab.bounding_box(css(".strip")))
 }
 
 test "a narrow shelf opens at its chosen snail" {

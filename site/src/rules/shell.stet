@@ -23,6 +23,7 @@ pub fn Shell.new(first_row: Row, rule: Rule, diary: Diary) -> Shell {
 pub fn Shell.is_as_grazed(self, day: Int) -> Bool {
   require 1 <= day < @rows.size
   claim result == follows(@rows[day], @rows[day - 1], @rule, :graze)
+
   // A chill always shows.
   claim if @diary.care_on(day) == :chill { not result }
 

@@ -22,3 +22,12 @@ h3 { margin-top: 6px }
 
 #tally { display: flex; justify-content: space-around; padding-block: 10px; border-block: 1px solid var(--border) }
 #tally span { display: flex; align-items: center; gap: 6px; color: var(--care) }
+
+@media (max-width: 720px) {
+  section { gap: 6px }
+  h3 { margin-top: 0 }
+  .cares { grid-template-columns: repeat(4, 1fr); gap: 6px }
+  .care { place-content: center; min-height: 40px; padding: 0; font-size: 0.85rem }
+  .care b { gap: 4px }
+  .care small { display: none }
+}

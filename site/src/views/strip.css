@@ -78,3 +78,8 @@
 
 /* This keeps its two lines for the same reason, however the plan changes. */
 #outlook { min-height: 2lh; padding-right: 10px; color: #b4d8f4; font-size: 0.8rem; line-height: 1.3 }
+
+@media (max-width: 720px) {
+  .strip { height: clamp(340px, 53svh, 560px); gap: 2px; padding-block: 6px 4px }
+  #reason { font-size: 0.75rem; line-height: 1.2 }
+}

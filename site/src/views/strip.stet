@@ -50,7 +50,7 @@ pub view Strip(edit probe: Place?) {
   }
 
   <section class="panel strip">
-    <h3>"The shell, unrolled"</h3>
+    <h3>"{keeper.snail.name()}'s shell, unrolled"</h3>
     if not keeper.snail.is_grown() { <p id="outlook" role="status">{@outlook}</p> }
     // The focus stops here, since the browser would scroll away from the lip to show the sheet.
     <div
@@ -77,7 +77,9 @@ pub view Strip(edit probe: Place?) {
         />
         if not keeper.snail.is_grown() {
           <div id="unprinted" style.top="{100.0 * printed_share()}%"><b>"Forecast"</b></div>
-          if planner.chosen_day is some(day) { <div id="chosen" style.top="{height_of(day)}%"></div> }
+          if planner.chosen_day is some(day) {
+            <div id="chosen" style.top="{height_of(day)}%"></div>
+          }
         }
         <CareMarks/>
         if @probe is some(probe) {
@@ -134,8 +136,8 @@ fn place_under(event: PointerEvent) -> Place {
   }
 }
 
-// The keys go on from the chosen day, wherever the pointer has drifted, or else start from the middle
-// of the lip. It's none for a key that isn't an arrow.
+// The keys go on from the chosen day, wherever the pointer has drifted, or else start from the
+// middle of the lip. It's none for a key that isn't an arrow.
 fn place_after_key(probe: Place?, key: Str) -> Place? {
   (across, down) = match key {
     "ArrowLeft" => (-1, 0)
@@ -155,7 +157,9 @@ fn place_after_key(probe: Place?, key: Str) -> Place? {
 fn height_of(day: Int) -> F64 { 100.0 * (F64(day) + 0.5) / F64(row_count) }
 
 view CareMarks() {
-  for day, care in keeper.forecast.diary.disturbances { <CareMark day={day} care={care} is_planned={is_to_come(day)}/> }
+  for day, care in keeper.forecast.diary.disturbances {
+    <CareMark day={day} care={care} is_planned={is_to_come(day)}/>
+  }
 }
 
 view CareMark(day: Int, care: Care, is_planned: Bool) {

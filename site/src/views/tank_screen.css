@@ -20,6 +20,7 @@ hgroup { position: absolute; z-index: 1; inset: 16px 20px auto; pointer-events: 
 hgroup h2 { font-size: 2rem }
 hgroup p { margin: 0; color: #c3d9dd; font-size: 0.85rem }
 .release { position: absolute; z-index: 1; top: 18px; right: 12px }
+.bench { display: contents }
 .notes { display: flex; flex-direction: column; gap: 10px; padding: 14px; outline: none; overflow-y: auto; scrollbar-width: thin }
 .heredity { display: grid; gap: 6px; --cell: clamp(14px, 2.6dvh, min(21px, 5vw)) }
 .heredity.slim { --entries-across: 8; --cell: 10px }
@@ -32,6 +33,15 @@ hgroup p { margin: 0; color: #c3d9dd; font-size: 0.85rem }
   .stage { grid-column: 1 / -1 }
 }
 
+/* On a phone, the unrolled shell and its controls come first, and share the screen. */
 @media (max-width: 720px) {
-  .tank { grid-template: 330px 240px / minmax(0, 1fr) }
+  .tank { grid-template: auto 370px / minmax(0, 1fr) }
+  .bench { display: flex; flex-direction: column; gap: 6px; order: -1 }
+  .notes { gap: 6px; padding: 8px 14px 14px; overflow: visible }
+}
+
+/* The shell stays in sight while the controls scroll under it, unless it would leave them no room. */
+@media (max-width: 720px) and (min-height: 620px) {
+  .bench > :global(.strip) { position: sticky; z-index: 2; top: 0 }
+  .notes :global(:is(button, input, select, summary)) { scroll-margin-top: 62svh }
 }

@@ -42,22 +42,24 @@ view SnailOnShow() {
       </button>
     }
   </section>
-  <Strip probe={edit @probe}/>
-  <div class="panel notes" tabindex="-1">
-    <AgeGauge/>
-    if keeper.snail.is_grown() {
-      <GrownPanel/>
-    } else {
-      <CarePanel/>
-      <PlanPanel/>
-    }
-    <CareTally/>
-    <section class="heredity" class.slim={not keeper.snail.is_grown()}>
-      <h3>"Inherited table {keeper.snail.rule().number()}"</h3>
-      <small class="muted">"Three neighbors decide the cell below. Dark is on."</small>
-      <RuleTable egg={keeper.snail.egg} current={@entry}/>
-      <OriginKey egg={keeper.snail.egg}/>
-    </section>
+  <div class="bench">
+    <Strip probe={edit @probe}/>
+    <div class="panel notes" tabindex="-1">
+      <AgeGauge/>
+      if keeper.snail.is_grown() {
+        <GrownPanel/>
+      } else {
+        <CarePanel/>
+        <PlanPanel/>
+      }
+      <CareTally/>
+      <section class="heredity" class.slim={not keeper.snail.is_grown()}>
+        <h3>"Inherited table {keeper.snail.rule().number()}"</h3>
+        <small class="muted">"Three neighbors decide the cell below. Dark is on."</small>
+        <RuleTable egg={keeper.snail.egg} current={@entry}/>
+        <OriginKey egg={keeper.snail.egg}/>
+      </section>
+    </div>
   </div>
 }
 

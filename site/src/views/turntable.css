@@ -12,15 +12,10 @@
 
 footer { position: absolute; inset: auto 12px 10px 20px; display: flex; align-items: center; gap: 4px }
 footer small { flex: 1; color: #c3d9dd }
-footer label { flex: none; margin-right: 4px; font-size: 0.8rem }
 
-#forecast-label {
-  position: absolute;
-  bottom: calc(100% + 4px);
-  padding: 2px 10px;
-  border-radius: 1rem;
-  background: #b4d8f4;
-  color: var(--background);
-  font-size: 0.8rem;
-  pointer-events: none;
+.forecast { position: absolute; bottom: 100%; display: flex; align-items: center; gap: 12px; font-size: 0.8rem }
+.forecast b { padding: 2px 10px; border-radius: 1rem; background: #b4d8f4; color: var(--background) }
+
+@media (max-width: 720px) {
+  .turntable :global(canvas) { height: calc(100% - 152px) }
 }

@@ -75,11 +75,13 @@ pub view Turntable() {
     />
   </div>
   <footer>
-    if @is_forecast { <b id="forecast-label">"Forecast for day 360"</b> }
-    <small>"Drag the shell to turn it."</small>
     if not keeper.snail.is_grown() {
-      <label><input type="checkbox" role="switch" checked={edit @wants_forecast}/>"As planned"</label>
+      <div class="forecast">
+        <label><input type="checkbox" role="switch" checked={edit @wants_forecast}/>"As planned"</label>
+        if @is_forecast { <b>"Forecast for day 360"</b> }
+      </div>
     }
+    <small>"Drag the shell to turn it."</small>
     if @rotation != (Rotation {}) {
       <button class="ghost small" on.click={reset()}>"Reset"</button>
     }
