@@ -5,12 +5,13 @@ import ./space { Point, Rotation, ease }
 import ./tube { Tube }
 
 // Shows the shell's best side: it's spun on its axis, tilted upright, and then leaned to the right.
+// Both poses keep the outside of the lip in view, since the newest rows are there.
 pub fn pose(form: Form) -> Rotation {
   (spin, tilt, lean) = match form {
     :moon => (-1.3, 0.85, 0.3)
     :turban => (-1.2, 1.2, 0.25)
-    :whelk => (-1.15, 1.4, 0.6)
-    :cone => (1.9, 1.35, 0.9)
+    :whelk => (-0.95, 1.4, 0.6)
+    :cone => (0.5, 1.35, 0.9)
     :coil => (-1.2, 0.45, 0.9)
   }
 
@@ -23,7 +24,7 @@ pub fn carrying_pose(form: Form) -> Rotation {
     :moon => (0.0, 0.3, -0.55)
     :turban => (1.7, 1.2, 0.55)
     :whelk => (0.9, 1.3, 0.9)
-    :cone => (2.7, 1.3, 1.15)
+    :cone => (0.7, 1.3, 1.15)
     :coil => (0.0, 0.0, -0.55)
   }
 
