@@ -1,7 +1,7 @@
 // A snail is the egg that it came from, and the care that it has had since.
 import json { Json }
 import random { Rng }
-import ./diary { Age, Diary, days_to_grow }
+import ./diary { Age, Diary, Routine, days_to_grow }
 import ./genome { Genome }
 import ./looks { Looks }
 import ./row { Cell, Rule, lip_cells, row_of }
@@ -70,6 +70,14 @@ pub proof fn growing_keeps_rows(young: Snail, older: Snail, day: Size) {
 
   // Both shells have one first row and one table, and the same care up to this day.
   printed_rows_stay(young.shell(), older.shell(), day)
+}
+
+pub fn Snail.without_plan(self) -> Snail {
+  claim result.continues(self) and result.diary.age == @diary.age
+
+  var printed = copy self
+  _ = printed.diary.plan_routine(Routine {})
+  printed
 }
 
 // The snail as it would be on its last day, if it kept to its plan.

@@ -21,6 +21,9 @@ pub view Turntable() {
   var rested_at: (Rotation, Int)? = none
 
   live is_forecast = @wants_forecast and not keeper.snail.is_grown()
+
+  // The printed spiral is slow to paint, and needn't be painted again for a change of plan.
+  live shown = if @is_forecast { keeper.forecast } else { keeper.snail.without_plan() }
   live moment = (@rotation, Int(keeper.snail.diary.age))
   live size = if @rested_at == @moment { fine_size } else { quick_size }
 
@@ -70,14 +73,16 @@ pub view Turntable() {
   >
     <Picture
       id="spiral"
-      subject={:spiral(if @is_forecast { keeper.forecast } else { keeper.snail }, @rotation, @size)}
+      subject={:spiral(@shown, @rotation, @size)}
       aria-label="{keeper.snail.name()}'s shell{if @is_forecast { ", as forecast for day 360" } else { "" }}"
     />
   </div>
   <footer>
     if not keeper.snail.is_grown() {
       <div class="forecast">
-        <label><input type="checkbox" role="switch" checked={edit @wants_forecast}/>"As planned"</label>
+        <label>
+          <input type="checkbox" role="switch" checked={edit @wants_forecast}/>"As planned"
+        </label>
         if @is_forecast { <b>"Forecast for day 360"</b> }
       </div>
     }
