@@ -98,9 +98,19 @@ pub fn Diary.plan_routine(edit self, routine: Routine) -> Int {
   claim @adds_routine(old self, routine)
   claim identical(@disturbances, old @disturbances)
   claim result == range_list(@age + 1, 361).count(day => routine.falls_on(day))
+  claim if result == 0 { identical(self, old self) }
 
   var planned = 0
   for day in @age + 1..=days_to_grow {
+    invariant every other in 1..=360 {
+      @care_due(other)
+        == if @age < other < day and routine.falls_on(other) {
+          routine.care
+        } else {
+          (old self).care_due(other)
+        }
+    }
+
     if not routine.falls_on(day) { continue }
     if routine.care == :graze { _ = @plan.swap_remove(day) } else { @plan[day] = routine.care }
     planned += 1
