@@ -77,3 +77,11 @@ test "a hatchling with a plan still waits, and its twin has a plan of its own" {
   expect List.filled_by(72, cell => cell + 1).filter(cell => rows[0][cell - 1] != rows[1][cell - 1])
     == [5, 14, 23, 32, 41, 50, 59, 68]
 }
+
+test "the sentence on how to start doesn't hide a day that the keys reach" {
+  tab = with_hatchling()
+  tab.type("Day", "200")
+  tab.press_in(css(".scroller"), "down")
+  expect tab.bounding_box(css("#probe")).overlaps(tab.bounding_box(css(".scroller")))
+  expect not tab.bounding_box(css("#chosen")).overlaps(tab.bounding_box(css("#start")))
+}

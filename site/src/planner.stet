@@ -6,6 +6,7 @@ import ./rules/care { Care }
 import ./rules/diary { Routine, days_to_grow }
 import ./rules/typed
 import ./saving
+import ./screens
 
 pub data Report { words: Text, is_refusal: Bool = false }
 
@@ -96,7 +97,7 @@ fn refuse(id: Size, words: Str) { tell(id, Report { words, is_refusal: true }) }
 
 // By the time that a change is made, the snail's plan may no longer be on show.
 fn tell(id: Size, report: Report) {
-  if id == keeper.snail.id and not keeper.snail.is_grown() {
+  if screens.screen == :tank and id == keeper.snail.id and not keeper.snail.is_grown() {
     @report = report
   } else {
     toasts.show(report.words, kind: if report.is_refusal { :error } else { :info })

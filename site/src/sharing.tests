@@ -214,3 +214,14 @@ test "planning for a snail that another window has released is refused in words"
   plan_day(tab, "fast", "200")
   expect tab.is_visible("That snail has left the tank.") and saved_tank(tab) == tank
 }
+
+test "a plan that's refused after the person has left the tank's screen is still refused in words" {
+  set_time_limit(120s)
+  (first, second) = (window_showing("Winkle"), window_showing("Winkle"))
+  news = do_with_late_news(first, :chill)
+  plan_day(second, "fast", "1")
+  second.click("Breed")
+  second.store(:unsent, "tank", news)
+  wait(100ms)
+  expect second.is_visible("Day 1 is already printed, so it can't be planned.")
+}

@@ -51,6 +51,8 @@
   pointer-events: none;
 }
 
+.scroller:has(#start) { scroll-padding-bottom: 80px }
+
 #start {
   position: sticky;
   bottom: 10px;
