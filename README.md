@@ -12,6 +12,7 @@ Breed sea snails that print their shells one row a day. It's a web page that dra
 - **Tank.** Press Grow, and interrupt with a feast, a fast or a chill. Each takes a day, and a day can't be taken back. Point at a cell of the unrolled shell, or reach it with the arrow keys, to see why it's on or off and what care that day had. Drag the spiral, or use the arrow keys, to turn it.
 - **Plan.** Each growing snail has its own plan, which gives one kind of care to every unprinted day, and starts as all grazing. Choose a day on the unrolled shell, by pointer, touch or the arrow keys, or type its number, and then plan its care. The − and + buttons step to the exact day. The view goes back to the lip for each new row, and holds still while you plan, so press Show to see a day that's out of sight. Planning pauses the snail and prints nothing, as does choosing an unprinted day, and a printed day can't be planned. Clear plan asks first. Grow follows the plan, and Finish follows it to day 360 at once. A care button replaces the plan for the next day alone.
 - **Routines** fill the plan with one care, on a first day and each interval after it, up to and including a last day. They replace what was planned for those days, skip printed ones, and say how many they planned. Days and intervals are whole numbers from 1 to 360. Anything else, or a first day after the last, is refused in words.
+- **Undo** takes back your last change to the plan of the snail on show, without asking, pauses it, and says how many days it gave different care. Planning a day, a routine and Clear plan are each one change, unless they left every day's care as it was. Each press goes one change further back, and there's no redo. Each window keeps its own list for each growing snail, until it's reloaded or closed. Undo touches only the days that the change altered. Of those, it leaves any that have since been printed, or that another window has left with other care, and says so. If that's all of them, the press changes 0 days, and the next goes further back.
 - **The forecast** is the shaded part of the unrolled shell, below the lip, and shows the rest of the rows as the plan would print them. The page gives the family and repeat that the shell would have, and a switch shows its finished spiral. The catalog, the count of care, wallpaper and breeding go only by what's printed.
 - **Marks** stand beside each feast, fast and chill, printed or planned. If a feast or a fast leaves its row just as grazing would, its mark is gray and struck through, and says that it changed nothing. It still counts as care. Marks that are under three days apart overlap, so point at a cell to read that day's care.
 - **On a phone,** the unrolled shell and its controls come first, and the spiral is below them. The shell stays in sight while you scroll through the controls, if the window is at least 620 pixels high.
@@ -20,7 +21,7 @@ Breed sea snails that print their shells one row a day. It's a web page that dra
 
 Your snails and their plans are saved in the browser, and outlast a crash. Eggs aren't saved: a reload forgets them, and a twin can't be hatched after that, or after a new pair or new eggs. Days pass only for the snail on show, and turning to another window of this page pauses it, so two windows don't grow snails at once. You can release any that you've bred, but the six wild ones stay.
 
-**Only one window can save over any one tank.** A window that hasn't yet heard of another's save waits for it, and then acts on that tank. After three seconds it gives up, changes nothing and says so. So a day that a window has shown is never taken back, and nor is a hatching, a release or a change to a plan.
+**Only one window can save over any one tank.** A window that hasn't yet heard of another's save waits for it, and then acts on that tank. After three seconds it gives up, changes nothing and says so. So a day that a window has shown is never taken back, and nor is a hatching or a release, and a change to a plan is never lost to an older save.
 
 That rests on the browser's locks, which leaves these limits. A site on plain http has no locks, unless it's on localhost, so there two windows that save at nearly the same moment can still lose a change. So can a window that's still running an earlier release, which also drops every plan when it saves. A lock lasts for a minute or until its window is closed or reloaded, so it doesn't stop a window that hears of a save later than that. A crash can take the last moment's work, and if the browser won't save at all, the page says so and carries on until it's closed.
 
@@ -41,7 +42,9 @@ That rests on the browser's locks, which leaves these limits. A site on plain ht
 
 **4. A snail prints exactly its forecast, cell for cell, however it's grown,** unless its plan is changed or it's given other care by hand.
 
-**5. Planning never changes a printed row, or another snail.**
+**5. Planning never changes a printed row, or another snail,** and nor does Undo.
+
+**6. A change that's undone straight away leaves the forecast just as it was, cell for cell.** What Undo does is saved like any other change to a plan.
 
 **Families** are a judgment by eye. Each row has a vote, and the shell joins the family with the most. A few cells out of step don't hide Stripes or Bands, which go by three quarters of the lip. A row votes for Stripes if at least 54 of the 72 cells have held still for the last 12 rows, some on and some off, and for Bands if 54 have blinked in step. The limit is that a lip with more than 18 cells out of step is still called Checks, Lace or Triangles, while a pattern that keeps within 18, such as a saw edge, is outvoted. A lip that slips sideways as a whole is Slanting bars, even if its ground blinks.
 
