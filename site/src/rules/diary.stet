@@ -112,9 +112,57 @@ pub fn Diary.plan_routine(edit self, routine: Routine) -> Int {
     }
 
     if not routine.falls_on(day) { continue }
-    if routine.care == :graze { _ = @plan.swap_remove(day) } else { @plan[day] = routine.care }
+    @plan_day(day, routine.care)
     planned += 1
   }
 
   planned
+}
+
+fn Diary.plan_day(edit self, day: Int, care: Care) {
+  proved require @age < day <= days_to_grow
+
+  if care == :graze { _ = @plan.swap_remove(day) } else { @plan[day] = care }
+}
+
+// One change to a plan, as the diary was on each side of it.
+pub data Change { before: Diary, after: Diary }
+
+pub fn Change.alters(self, day: Int) -> Bool { @before.care_due(day) != @after.care_due(day) }
+
+pub fn Change.days_altered(self) -> Int {
+  claim (result == 0) == @after.keeps_plan(@before)
+
+  List.filled_by(days_to_grow, past => past + 1).count(day => @alters(day))
+}
+
+// Whether this is the earlier diary, with the old care back on just those unprinted days that still
+// had the care that the change left.
+pub spec fn Diary.takes_back(self, earlier: Diary, change: Change) -> Bool {
+  @age == earlier.age and every day in 1..=360 {
+    @care_due(day)
+      == if day > @age and earlier.care_due(day) == change.after.care_due(day) {
+        change.before.care_due(day)
+      } else {
+        earlier.care_due(day)
+      }
+  }
+}
+
+// Returns how many days it gave different care.
+pub fn Diary.undo(edit self, change: Change) -> Int {
+  claim @takes_back(old self, change)
+  claim identical(@disturbances, old @disturbances)
+  claim result == range_list(1, 361).count(day => @care_due(day) != (old self).care_due(day))
+  claim if result == 0 { identical(self, old self) }
+
+  var restored = 0
+  for day in @age + 1..=days_to_grow {
+    // A day that has other care by now was planned in another window, whose change has to stay.
+    if not change.alters(day) or @care_due(day) != change.after.care_due(day) { continue }
+    @plan_day(day, change.before.care_due(day))
+    restored += 1
+  }
+
+  restored
 }

@@ -39,3 +39,28 @@ test "a saved plan can have only the days that are still to come" {
     expect (json.try_decode<Diary>(saved) is not none) == is_read
   }
 }
+
+fn change_by(edit diary: Diary, routine: Routine) -> Change {
+  before = copy diary
+  _ = diary.plan_routine(routine)
+  Change { before, after: diary }
+}
+
+test "undoing a routine brings back what it wrote over, and counts just the days that differ" {
+  var diary = Diary()
+  _ = diary.plan_routine(Routine { care: :feast, last: 1 })
+  _ = diary.plan_routine(Routine { care: :fast, first: 2, last: 2 })
+  change = change_by(edit diary, Routine { care: :fast })
+  expect change.days_altered() == 359 and diary.undo(change) == 359
+  expect first_days(diary, 360) == [Care.feast, Care.fast] + List.filled(358, Care.graze)
+  expect change_by(edit diary, Routine { care: :feast, last: 1 }).days_altered() == 0
+}
+
+test "undoing leaves the days that have since been printed, or planned by someone else" {
+  var diary = Diary()
+  change = change_by(edit diary, Routine { care: :fast, last: 4 })
+  diary.follow(1)
+  _ = diary.plan_routine(Routine { care: :chill, interval: 2, first: 3, last: 5 })
+  expect diary.undo(change) == 2
+  expect first_days(diary, 6) == [:fast, :graze, :chill, :graze, :chill, :graze]
+}

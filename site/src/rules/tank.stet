@@ -2,7 +2,7 @@
 import json { Json }
 import random
 import ./care { Care }
-import ./diary { Diary, Routine }
+import ./diary { Change, Diary, Routine }
 import ./register { are_in_order, has_true_pedigrees, has_wild_pair }
 import ./row { Entry }
 import ./snail { Egg, Snail, growing_keeps_rows, keeping_plan_prints_forecast, lay_egg }
@@ -22,8 +22,8 @@ pub type Tank { pub readonly snails: List<Snail>, next_id: Size, plan_changes: S
   claim every method except [release] {
     @snails.size >= old @snails.size and every at, was in old @snails { @snails[at].id == was.id }
   }
-  // Only planning and care by hand change what's due on any day.
-  claim every method except [plan, care_for] { @keeps_plans(old self) }
+  // Only planning, undoing it and care by hand change what's due on any day.
+  claim every method except [plan, undo, care_for] { @keeps_plans(old self) }
   // A tank never changes without making progress, so its progress tells it from every earlier one.
   claim every method {
     identical(self, old self) or @progress() > (old self).progress()
@@ -224,6 +224,33 @@ pub fn Tank.plan(edit self, id: Int, routine: Routine) -> Int? {
   }
 
   planned
+}
+
+// Returns how many days it gave different care. It's none just when a plan would be refused.
+pub fn Tank.undo(edit self, id: Int, change: Change) -> Int? {
+  claim never panics
+  claim (result is none) == ((old self).get(id) is none or old @plan_changes == 1 << 56)
+  claim if result is none or result == 0 { identical(self, old self) }
+  claim are_others_untouched(old @snails, @snails, id)
+  claim every at, was in old @snails {
+    if was.id == id and result is some(restored) {
+      diary = @snails[at].diary
+      diary.takes_back(was.diary, change)
+        and restored
+          == range_list(1, 361).count(day => diary.care_due(day) != was.diary.care_due(day))
+    }
+  }
+
+  at = try @snails.find_where(snail => snail.id == id)
+  plan_changes = try Size.of(Int(@plan_changes) + 1)
+  var diary = @snails[at].diary
+  restored = diary.undo(change)
+  if restored > 0 {
+    @snails[at].diary = diary
+    @plan_changes = plan_changes
+  }
+
+  restored
 }
 
 // The wild snails stay, so that there's always a pair to cross.

@@ -157,6 +157,14 @@ test "a plan that's changed back still leaves the tank with progress that it nev
   expect seen.size == 4
 }
 
+test "an undo is counted as a change of plan, unless it changes nothing or its snail has gone" {
+  var tank = Tank()
+  _ = tank.plan(5, Routine { care: :fast })
+  change = Change { before: Tank().newest().diary, after: tank.newest().diary }
+  expect [tank.undo(99, change), tank.undo(5, change), tank.undo(5, change)] == [none, 210, 0]
+  expect tank.snails == Tank().snails and tank.plan_changes == 2
+}
+
 test "a tank reads back as it was saved" {
   var tank = Tank()
   _ = tank.hatch(egg_of(tank, 2, 3))
