@@ -17,8 +17,8 @@ const config = site.Config { base: "./", wasm: ["site/src/paint/portrait"] }
 // Every release goes through offer_release, which asks first.
 claim never uses Tank.release except [tank_screen.offer_release]
 
-// Nothing saves a tank except by way of saving.change, which starts from the last one saved.
-claim never uses Storage.set except [saving.change, keeper.pause_other_tabs]
+// Nothing saves a tank except by way of saving.change_with, which starts from the last one saved.
+claim never uses Storage.set except [saving.change_with, keeper.pause_other_tabs]
 
 // Only the Grow button sets time going, so a hatchling waits for it.
 claim never uses keeper.grow except [care_panel.toggle_growth]

@@ -48,6 +48,27 @@ test "a finger that misses its day can step to it, and see the forecast change" 
   expect tab.bounding_box(css(".planned")).overlaps(tab.bounding_box(css(".scroller")))
 }
 
+test "a finger can plan a day and undo it on the first screen, which holds still" {
+  set_time_limit(120s)
+  tab = phone()
+  parts = css("#strip, .scroller, .line button, .care, .day > *, .choices, #report")
+  (places, row) = (tab.bounding_boxes(parts), drawn_row(tab, 160, :coral))
+  tab.finger_down(css(".sheet"), 100.0, 4.0 * 160.0 + 2.0)
+  tab.finger_up()
+  tab.tap("Plan fast")
+  expect drawn_row(tab, 160, :coral) == [0, 24, 55]
+  tab.tap("Undo")
+  expect text_of(tab, "#report") == "Undo changed 1 day." and drawn_row(tab, 160, :coral) == row
+  expect tab.bounding_boxes(parts) == places and is_on_screen(tab, ".strip, .day, #report")
+  expect tab.bounding_box(css("#chosen")).overlaps(tab.bounding_box(css(".scroller")))
+}
+
+test "a narrower phone still has Undo and Clear plan in the day's row" {
+  tab = phone()
+  tab.resize(360, 800)
+  expect tab.bounding_box(css(".day")).height == tab.bounding_box("Later day").height
+}
+
 test "a finger that scrolls the shell chooses no day" {
   tab = phone()
   strip = tab.bounding_box(css("#strip"))

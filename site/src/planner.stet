@@ -4,6 +4,7 @@ import widgets/toasts
 import ./keeper
 import ./rules/care { Care }
 import ./rules/diary { Routine, days_to_grow }
+import ./rules/history { History }
 import ./rules/typed
 import ./saving
 import ./screens
@@ -15,6 +16,9 @@ pub var report: Report? = none
 // The day is kept as it was typed, so that a bad one can be refused in words.
 pub var day_text = ""
 pub live chosen_day = typed.read_day(@day_text)
+
+var changes = History()
+pub live can_undo = @changes.last(keeper.snail.id) is not none
 
 task start_afresh {
   restart on keeper.snail.id
@@ -74,6 +78,25 @@ pub action plan_routine(care: Care, interval: Text, first: Text, last: Text) {
   tell(id, Report { words: "The routine planned {planned.with_noun("day", "days")}." })
 }
 
+pub action undo() {
+  overlap if running
+
+  id = start_planning()
+
+  // The change is looked up only when its turn comes, since earlier presses may still be waiting.
+  outcome = await saving.change_with(
+    () => @changes.last(id),
+    (tank, last) => tank.undo(id, try last),
+  ) else return
+
+  // An earlier press may have undone the last one.
+  change = @changes.last(id) else return
+  restored = outcome else return explain_refusal(id)
+  @changes.forget_last(id)
+  snail = keeper.find(id) else panic("its plan has just been undone")
+  tell(id, Report { words: history.describe_undo(change, restored, snail.diary.age) })
+}
+
 // Returns the id of the snail that's being planned for.
 pub fn start_planning() -> Size {
   keeper.pause()
@@ -83,14 +106,22 @@ pub fn start_planning() -> Size {
 
 // Returns how many days were planned, or else says why none could be.
 fn save(id: Size, routine: Routine) -> Int? {
-  planned = try await saving.change(tank => tank.plan(id, routine))
-  if keeper.find(id) is none {
-    refuse(id, "That snail has left the tank.")
-  } else if planned is none {
-    refuse(id, "This tank has no room to record another change of plan.")
+  outcome = try await saving.change(tank => history.plan(edit tank, id, routine))
+  (planned, change) = outcome else {
+    explain_refusal(id)
+    return none
   }
 
+  @changes.record(id, change)
   planned
+}
+
+fn explain_refusal(id: Size) {
+  if keeper.find(id) is none {
+    refuse(id, "That snail has left the tank.")
+  } else {
+    refuse(id, "This tank has no room to record another change of plan.")
+  }
 }
 
 fn refuse(id: Size, words: Str) { tell(id, Report { words, is_refusal: true }) }

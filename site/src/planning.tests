@@ -26,6 +26,9 @@ test "a save with room for one more change of plan takes it, and then says why i
   for care in ["Fast", "Chill"] { add_routine(tab, care, 1, 200, 200) }
   expect text_of(tab, "#report") == "This tank has no room to record another change of plan."
   expect saved_tank(tab).newest().diary.care_due(200) == :fast
+  tab.click("Undo")
+  expect text_of(tab, ".refusal") == "This tank has no room to record another change of plan."
+  expect saved_tank(tab).newest().diary.care_due(200) == :fast and not tab.is_disabled("Undo")
 }
 
 test "a day is chosen by pointer, keys or number, and can be set back to grazing" {

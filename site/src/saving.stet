@@ -29,14 +29,25 @@ var next_in_line = 0
 // Changes the tank as it was last saved. If that tank doesn't arrive in time, this changes nothing,
 // tells the person, and returns none.
 pub fn change<R: Owned + Copy>(make_change: pure fn(edit Tank) -> R) -> R? {
+  await change_with(() => (), (tank, _) => make_change(edit tank))
+}
+
+// The same, for a change that depends on this window's earlier ones. It's handed what look_up gives
+// once those are all done.
+pub fn change_with<T: Owned + Copy, R: Owned + Copy>(
+  look_up: readonly fn() -> T,
+  make_change: pure fn(edit Tank, T) -> R,
+) -> R? {
   (place, deadline) = (@next_in_line, Clock.monotonic() + patience)
   @next_in_line += 1
   @line.push(place)
   on_exit(() => @line.retain(other => other != place))
   await until @line.first() == place
 
+  found = look_up()
   loop {
-    if await change_unless_behind(make_change) is some(outcome) { return outcome }
+    attempt = await change_unless_behind(tank => make_change(edit tank, found))
+    if attempt is some(outcome) { return outcome }
     if Clock.monotonic() >= deadline { break }
     await sleep(retry_interval)
   }

@@ -128,12 +128,12 @@ fn Diary.plan_day(edit self, day: Int, care: Care) {
 // One change to a plan, as the diary was on each side of it.
 pub data Change { before: Diary, after: Diary }
 
-pub fn Change.alters(self, day: Int) -> Bool { @before.care_due(day) != @after.care_due(day) }
+fn Change.alters(self, day: Int) -> Bool { @before.care_due(day) != @after.care_due(day) }
 
-pub fn Change.days_altered(self) -> Int {
-  claim (result == 0) == @after.keeps_plan(@before)
+pub fn Change.days_altered(self, through: Age = days_to_grow) -> Int {
+  claim (result == 0) == every day in 1..=through { @after.care_due(day) == @before.care_due(day) }
 
-  List.filled_by(days_to_grow, past => past + 1).count(day => @alters(day))
+  List.filled_by(through, past => past + 1).count(day => @alters(day))
 }
 
 // Whether this is the earlier diary, with the old care back on just those unprinted days that still

@@ -1,5 +1,5 @@
 // The changes of plan that one window has made, and can still undo. They aren't saved.
-import ./diary { Change, Routine }
+import ./diary { Age, Change, Routine }
 import ./tank { Tank }
 
 // Each snail's id has its changes, with the oldest first.
@@ -37,4 +37,13 @@ pub fn plan(edit tank: Tank, id: Int, routine: Routine) -> (Int, Change)? {
   before = (try tank.get(id)).diary
   planned = try tank.plan(id, routine)
   (planned, Change { before, after: (try tank.get(id)).diary })
+}
+
+// Says how many days an undo gave different care, and why it left any others that the change altered.
+pub fn describe_undo(change: Change, restored: Int, age: Age) -> Text {
+  printed = change.days_altered(through: age)
+  var words = "Undo changed {restored.with_noun("day", "days")}."
+  if printed > 0 { words += " Printed days stay as they are." }
+  if restored + printed < change.days_altered() { words += " Another window's changes stay." }
+  words
 }

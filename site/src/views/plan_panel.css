@@ -1,9 +1,11 @@
 section { display: grid; gap: 6px }
 button { touch-action: manipulation }
-.day { display: flex; align-items: center; gap: 4px }
-.day label { margin-right: 2px }
-.day input { flex: 1 1 3rem; width: 3rem; min-width: 0; padding-inline: 2px; text-align: center }
-.day .ghost { padding-inline: 6px }
+.day { display: flex; flex-wrap: wrap; align-items: center; gap: 2px }
+.day label { display: block; margin-right: 2px }
+.day input { flex: 1 1 2rem; width: 2rem; min-width: 0; padding-inline: 0; text-align: center }
+
+/* A phone's first screen has no room for another row, so Clear plan takes two lines in this one. */
+.day .small { align-self: stretch; width: min-content; height: auto; padding: 0 5px; line-height: 1.1; white-space: normal }
 
 /* These are dashed, so that they aren't taken for the buttons that print a row. */
 .choices { display: grid; grid-template-columns: repeat(4, 1fr); gap: 6px }
