@@ -202,6 +202,34 @@ class LostWork(unittest.TestCase):
             self.assertEqual(len(window.texts(".planned.care-fast")), 30)
             self.assertEqual(window.texts("#age"), ["Day 150 of 360"])
 
+    def test_two_windows_that_undo_at_the_same_moment_each_take_back_their_own_changes(self):
+        with Browser(self.profile) as browser:
+            first, second = Window(browser, self.address), Window(browser, self.address)
+            for window, care, start in [(first, "chill", 200), (second, "fast", 300)]:
+                # Each round plans three days and undoes two, without waiting for any to be saved.
+                window.run(f"""const field = document.querySelector('#day')
+                    const undo = [...document.querySelectorAll('button')]
+                      .find(it => it.textContent == 'Undo')
+                    const plan = day => {{
+                      field.value = day
+                      field.dispatchEvent(new Event('input', {{ bubbles: true }}))
+                      document.querySelector('.choices .care-{care}').click()
+                    }}
+                    plan({start} + 50)
+                    for (let round = 0; round < 10; round++) {{
+                      setTimeout(() => {{
+                        for (const offset of [0, 10, 20]) plan({start} + round + offset)
+                        for (const _ of [1, 2]) undo.click()
+                      }}, 3000 - Date.now() % 1000 + 1000 * round)
+                    }}""")
+            time.sleep(16)
+        with Browser(self.profile) as browser:
+            titles = Window(browser, self.address).run(
+                "[...document.querySelectorAll('.planned')].map(it => it.title)"
+            )
+            days = [int(re.search(r"\d+", title)[0]) for title in titles]
+            self.assertEqual(days, [*range(200, 210), 250, *range(300, 310), 350])
+
     def test_a_site_on_plain_http_works_without_locks(self):
         with Browser(self.profile) as browser:
             window = Window(browser, self.address.replace("127.0.0.1", "snails.test"))

@@ -174,12 +174,18 @@ test "each deed changes only its own snail, in the tank as it was last saved" {
   expect last_saved.snails.all(snail => snail.id == 6 or tank.get(snail.id) == snail)
 }
 
+// Has a window do something to the tank as it now is, and returns its save, which is held back.
+fn hold_back(tab: BrowserTab, deed: fn()) -> Text {
+  before = json.encode(saved_tank(tab))
+  deed()
+  news = json.encode(saved_tank(tab))
+  tab.store(:unsent, "tank", before)
+  news
+}
+
 // The first window does something to Pip, and the second plans a chill before the news arrives.
 fn chill_unaware(first: BrowserTab, second: BrowserTab, day: Str, deed: fn()) {
-  before = json.encode(saved_tank(first))
-  deed()
-  news = json.encode(saved_tank(first))
-  first.store(:unsent, "tank", before)
+  news = hold_back(first, deed)
   plan_day(second, "chill", day)
   wait(200ms)
   second.store(:unsent, "tank", news)
@@ -224,4 +230,94 @@ test "a plan that's refused after the person has left the tank's screen is still
   second.store(:unsent, "tank", news)
   wait(100ms)
   expect second.is_visible("Day 1 is already printed, so it can't be planned.")
+}
+
+test "Undo waits for another window's save, and keeps what that window planned" {
+  set_time_limit(120s)
+  (first, second) = (open_tab("/"), open_tab("/"))
+  add_routine(second, "Fast", 10, 200, 220)
+  expect first.is_disabled("Undo")
+  tank = saved_tank(second)
+  news = hold_back(first, () => add_routine(first, "Chill", 5, 210, 215))
+  second.click("Undo")
+  wait(200ms)
+  expect saved_tank(second) == tank
+
+  second.store(:unsent, "tank", news)
+  wait(100ms)
+  expect text_of(second, "#report") == "Undo changed 2 days. Another window's changes stay."
+  for tab in [first, second] {
+    expect planned_marks(tab) == ["Chill planned for day 210", "Chill planned for day 215"]
+  }
+}
+
+test "another window waits for the news of an undo, and doesn't save over it" {
+  set_time_limit(120s)
+  (first, second) = (open_tab("/"), open_tab("/"))
+  plan_day(first, "fast", "200")
+  tank = saved_tank(first)
+  news = hold_back(first, () => first.click("Undo"))
+  plan_day(second, "chill", "210")
+  wait(200ms)
+  expect saved_tank(second) == tank
+
+  second.store(:unsent, "tank", news)
+  wait(100ms)
+  expect planned_marks(first) == ["Chill planned for day 210"]
+}
+
+test "Undo changes only its own snail, in the tank as it was last saved" {
+  set_time_limit(120s)
+  tab = window_showing("Winkle")
+  plan_day(tab, "fast", "200")
+  var last_saved = saved_tank(tab)
+  for id in [6, 7] { last_saved.care_for(id, :feast) }
+  expect last_saved.hatch(last_saved.lay_clutch(0, 3, 0)[0]) == 8
+  tab.store(:unsent, "tank", json.encode(last_saved), is_heard: false)
+
+  tab.click("Undo")
+  tank = saved_tank(tab)
+  expect ages(tank) == ages(last_saved) and day_200(tank, 6) == :feast
+  expect last_saved.snails.all(snail => snail.id == 6 or tank.get(snail.id) == snail)
+}
+
+test "presses of Undo that wait each take back the latest change, even one that was waiting too" {
+  set_time_limit(120s)
+  (first, second) = (open_tab("/"), open_tab("/"))
+  for day in ["200", "210"] { plan_day(second, "fast", day) }
+  news = hold_back(first, () => first.click("Graze"))
+  plan_day(second, "chill", "220")
+  presses = each(2, 4)
+  for _ in 0..presses { second.click("Undo") }
+
+  second.store(:unsent, "tank", news)
+  wait(100ms)
+  expect planned_marks(second) == if presses == 2 { ["Fast planned for day 200"] } else { [] }
+  expect second.is_disabled("Undo") == (presses == 4)
+  expect text_of(second, "#age, #report") == "Day 151 of 360 | Undo changed 1 day."
+}
+
+test "a plan that waits in vain isn't a change, and an undo that does can be tried again" {
+  set_time_limit(120s)
+  (first, second) = (open_tab("/"), open_tab("/"))
+  plan_day(second, "fast", "200")
+  news = hold_back(first, () => first.click("Graze"))
+  plan_day(second, "chill", "220")
+  second.click("Undo")
+  wait(3200ms)
+  second.store(:unsent, "tank", news)
+  wait(100ms)
+  expect planned_marks(second) == ["Fast planned for day 200"]
+  second.click("Undo")
+  expect planned_marks(second).is_empty() and second.is_disabled("Undo")
+}
+
+test "undoing for a snail that another window has released is refused in words" {
+  tab = window_showing("Winkle")
+  plan_day(tab, "fast", "200")
+  var tank = saved_tank(tab)
+  tank.release(6)
+  tab.store(:unsent, "tank", json.encode(tank), is_heard: false)
+  tab.click("Undo")
+  expect tab.is_visible("That snail has left the tank.") and saved_tank(tab) == tank
 }
