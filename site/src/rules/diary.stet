@@ -152,17 +152,47 @@ pub spec fn Diary.takes_back(self, earlier: Diary, change: Change) -> Bool {
 // Returns how many days it gave different care.
 pub fn Diary.undo(edit self, change: Change) -> Int {
   claim @takes_back(old self, change)
+
+  // It never touches a printed day, one that the change left alone, or one that has other care now.
+  claim every day in 1..=360 {
+    due = (old self).care_due(day)
+    if day <= @age or not change.alters(day) or due != change.after.care_due(day) {
+      @care_due(day) == due
+    }
+  }
+
   claim identical(@disturbances, old @disturbances)
-  claim result == range_list(1, 361).count(day => @care_due(day) != (old self).care_due(day))
+  claim result == range_list(@age + 1, 361).count(day => @care_due(day) != (old self).care_due(day))
   claim if result == 0 { identical(self, old self) }
 
   var restored = 0
   for day in @age + 1..=days_to_grow {
-    // A day that has other care by now was planned in another window, whose change has to stay.
-    if not change.alters(day) or @care_due(day) != change.after.care_due(day) { continue }
+    invariant restored
+      == range_list(@age + 1, day).count(other => (old self).is_undoable(change, other))
+    invariant every other in 1..=360 {
+      @care_due(other)
+        == if @age < other < day and (old self).care_due(other) == change.after.care_due(other) {
+          change.before.care_due(other)
+        } else {
+          (old self).care_due(other)
+        }
+    }
+
+    if not @is_undoable(change, day) { continue }
     @plan_day(day, change.before.care_due(day))
     restored += 1
   }
 
+  proof count_same(
+    range_list(@age + 1, 361),
+    day => (old self).is_undoable(change, day),
+    day => @care_due(day) != (old self).care_due(day),
+  )
+
   restored
+}
+
+// An unprinted day that has other care by now was planned in another window, whose change stays.
+fn Diary.is_undoable(self, change: Change, day: Int) -> Bool {
+  change.alters(day) and @care_due(day) == change.after.care_due(day)
 }

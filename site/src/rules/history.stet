@@ -1,5 +1,6 @@
 // The changes of plan that one window has made, and can still undo. They aren't saved.
 import ./diary { Age, Change, Routine }
+import ./snail { keeping_plan_prints_forecast }
 import ./tank { Tank }
 
 // Each snail's id has its changes, with the oldest first.
@@ -32,18 +33,72 @@ pub fn History.forget_last(edit self, id: Int) {
   if edit @changes.get(id) is some(changes) { _ = changes.pop() }
 }
 
+spec fn planned_directly(tank: Tank, id: Int, routine: Routine) -> (Tank, Int?) {
+  var changed = tank
+  planned = changed.plan(id, routine)
+  (changed, planned)
+}
+
 // Plans a routine, and returns how many days it planned, with the change that it made.
 pub fn plan(edit tank: Tank, id: Int, routine: Routine) -> (Int, Change)? {
+  spec direct = planned_directly(old tank, id, routine)
+  claim never panics
+  claim identical(tank, direct.0) and result?.0 == direct.1
+  claim if result is some((_, change)) {
+    every at, was in old tank.snails {
+      if was.id == id {
+        identical(change.before, was.diary) and identical(change.after, tank.snails[at].diary)
+      }
+    }
+  }
+
   before = (try tank.get(id)).diary
   planned = try tank.plan(id, routine)
   (planned, Change { before, after: (try tank.get(id)).diary })
 }
 
-// Says how many days an undo gave different care, and why it left any others that the change altered.
+// Says how many days an undo gave different care, and why it left any others that the change
+// altered.
 pub fn describe_undo(change: Change, restored: Int, age: Age) -> Text {
   printed = change.days_altered(through: age)
   var words = "Undo changed {restored.with_noun("day", "days")}."
   if printed > 0 { words += " Printed days stay as they are." }
   if restored + printed < change.days_altered() { words += " Another window's changes stay." }
   words
+}
+
+spec fn after_planning(tank: Tank, id: Int, routine: Routine) -> (Tank, Change)? {
+  var changed = tank
+  (_, change) = try plan(edit changed, id, routine)
+  (changed, change)
+}
+
+spec fn after_undoing(tank: Tank, id: Int, change: Change) -> Tank? {
+  var changed = tank
+  _ = try changed.undo(id, change)
+  changed
+}
+
+// A change that's undone straight away leaves the forecast as it was, cell for cell.
+pub proof fn undoing_restores_forecast(tank: Tank, at: Size, routine: Routine, day: Age) {
+  require at < tank.snails.size
+
+  spec was = tank.snails[at]
+  claim if after_planning(tank, was.id, routine) is some((planned, change))
+      and after_undoing(planned, was.id, change) is some(undone) {
+    undone.snails[at].diary.keeps_plan(was.diary)
+      and undone.snails[at].forecast().shell().rows[day] == was.forecast().shell().rows[day]
+  }
+
+  if after_planning(tank, was.id, routine) is some((planned, change))
+      and after_undoing(planned, was.id, change) is some(undone) {
+    now = undone.snails[at]
+    prove planned.snails[at].id == was.id
+    prove identical(change.before, was.diary) and identical(change.after, planned.snails[at].diary)
+    prove change.after.adds_routine(was.diary, routine)
+    prove now.diary.takes_back(change.after, change)
+    prove now.diary.keeps_plan(was.diary)
+    prove now.egg == was.egg
+    keeping_plan_prints_forecast(was, now.forecast(), day)
+  }
 }

@@ -236,8 +236,8 @@ pub fn Tank.undo(edit self, id: Int, change: Change) -> Int? {
     if was.id == id and result is some(restored) {
       diary = @snails[at].diary
       diary.takes_back(was.diary, change)
-        and restored
-          == range_list(1, 361).count(day => diary.care_due(day) != was.diary.care_due(day))
+        and restored == range_list(diary.age + 1, 361)
+          .count(day => diary.care_due(day) != was.diary.care_due(day))
     }
   }
 

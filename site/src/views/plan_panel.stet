@@ -64,9 +64,7 @@ view DayPicker() {
     >
       "Show"
     </button>
-    <button class="small" disabled={not planner.can_undo} on.click={planner.undo()}>
-      "Undo"
-    </button>
+    <button class="small" disabled={not planner.can_undo} on.click={planner.undo()}>"Undo"</button>
     <button class="ghost small" on.click={planner.offer_to_clear()}>"Clear plan"</button>
   </div>
 }
