@@ -12,7 +12,7 @@ Breed sea snails that print their shells one row a day. It's a web page that dra
 - **Tank.** Press Grow, and interrupt with a feast, a fast or a chill. Each takes a day, and a day can't be taken back. Point at a cell of the unrolled shell, or reach it with the arrow keys, to see why it's on or off and what care that day had. Drag the spiral, or use the arrow keys, to turn it.
 - **Plan.** Each growing snail has its own plan, which gives one kind of care to every unprinted day, and starts as all grazing. Choose a day on the unrolled shell, by pointer, touch or the arrow keys, or type its number, and then plan its care. The − and + buttons step to the exact day. The view goes back to the lip for each new row, and holds still while you plan, so press Show to see a day that's out of sight. Planning pauses the snail and prints nothing, as does choosing an unprinted day, and a printed day can't be planned. Clear plan asks first. Grow follows the plan, and Finish follows it to day 360 at once. A care button replaces the plan for the next day alone.
 - **Routines** fill the plan with one care, on a first day and each interval after it, up to and including a last day. They replace what was planned for those days, skip printed ones, and say how many they planned. Days and intervals are whole numbers from 1 to 360. Anything else, or a first day after the last, is refused in words.
-- **Undo** takes back your last change to the plan of the snail on show, without asking, pauses it, and says how many days it gave different care. Planning a day, a routine and Clear plan are each one change, unless they left every day's care as it was. Each press goes one change further back, and there's no redo. Each window keeps its own list for each growing snail, until it's reloaded or closed. Undo touches only the days that the change altered. Of those, it leaves any that have since been printed, or that another window has left with other care, and says so. If that's all of them, the press changes 0 days, and the next goes further back.
+- **Undo** takes back your last change to the plan of the snail on show, without asking, pauses it, and says how many days it gave different care. Planning a day, a routine and Clear plan are each one change, unless they left every day's care as it was. Each press goes one change further back, and there's no redo. Each window keeps its own list for each growing snail, until it's reloaded or closed. Undo touches only the days that the change altered. Of those, it leaves any that have since been printed, or that another window has left with other care, and says so. If that's all of them, the press changes 0 days, and the next goes further back. A day that another window has set back to the care that you gave it counts as yours.
 - **The forecast** is the shaded part of the unrolled shell, below the lip, and shows the rest of the rows as the plan would print them. The page gives the family and repeat that the shell would have, and a switch shows its finished spiral. The catalog, the count of care, wallpaper and breeding go only by what's printed.
 - **Marks** stand beside each feast, fast and chill, printed or planned. If a feast or a fast leaves its row just as grazing would, its mark is gray and struck through, and says that it changed nothing. It still counts as care. Marks that are under three days apart overlap, so point at a cell to read that day's care.
 - **On a phone,** the unrolled shell and its controls come first, and the spiral is below them. The shell stays in sight while you scroll through the controls, if the window is at least 620 pixels high.
@@ -56,16 +56,17 @@ These are proved, in site/src/rules and site/src/paint:
 - **Inheritance.** Every table keeps rule 2 against the parents' tables that it records, and those are the tables of the snails that it names, for each of them that's still in the tank. An egg hatches only while both are there.
 - **Breeding.** Any tank has two different grown snails to cross, and they're the two that you chose if both are there and grown. They lay six eggs without a panic, and that tank refuses none of them unless it has used up all 2^56 ids.
 - **Plans.** A routine plans its care on just its own unprinted days, for just that snail, and counts them rightly. Planning one day and clearing a plan are routines too. A typed day or routine is accepted just when its numbers are in range and in order. A change of plan is refused only if the snail has gone, or the tank has already counted 2^56 of them.
-- **The forecast.** It begins with the printed rows, and a snail prints it cell for cell for as long as no day's care is changed. Only planning and care by hand can change that, and any method that's added to the tank has to prove the same. The forecast's words give the family and repeat that the catalog finds in those rows. A day's care is found to change nothing just when its row is what grazing would print, which is never so for a chill.
-- **Actions.** Care gives just that day to just that snail, and leaves its later days as they were planned. Growing gives it just the planned days. Hatching adds one snail, with an id that no other has had, and a plan that's all grazing. A release takes only that snail, and never a wild one. None of them panics, and nor does a change of plan. No run of these actions and changes of plan alters a snail's egg or a row that it has printed, and any method that's added to the tank has to prove the same.
+- **Undo.** A change that's undone straight away leaves every day's care, and every cell of the forecast, as it was. Undoing any change gives the old care back to just those unprinted days that still have the care that it gave them, for just that snail, and counts them rightly. It's refused only when a change of plan would be. A change joins the end of its own snail's list just when it altered some day's care, and forgetting the last one leaves the rest. That the page records each change and hands Undo the right one is only tested.
+- **The forecast.** It begins with the printed rows, and a snail prints it cell for cell for as long as no day's care is changed. Only planning, Undo and care by hand can change that, and any method that's added to the tank has to prove the same. The forecast's words give the family and repeat that the catalog finds in those rows. A day's care is found to change nothing just when its row is what grazing would print, which is never so for a chill.
+- **Actions.** Care gives just that day to just that snail, and leaves its later days as they were planned. Growing gives it just the planned days. Hatching adds one snail, with an id that no other has had, and a plan that's all grazing. A release takes only that snail, and never a wild one. None of them panics, and nor does a change of plan or undoing one. No run of these actions, changes of plan and undoings alters a snail's egg or a row that it has printed, and any method that's added to the tank has to prove the same.
 - **The catalog.** A listing's words give a period and days on which that snail's rows really repeat, and no other repeat beats it in rule 3's order. It says "No repeat found" just when there's none.
 - **Flat pictures.** A repeat's motif, tiled, gives the rows that were printed on the repeat's days. Each pixel of an unrolled shell or a wallpaper has the color of its own cell, however the wallpaper is sized, slid or mirrored.
 
 **Checked as a saved tank is read.** It's refused, with a warning, if a table breaks rule 2, if a snail's record of a parent differs from that parent, if a snail names a parent that didn't hatch before it or has more generations than there were snails before it, if its ids repeat or are out of order, if a plan has a day that's printed or is after day 360, or if it doesn't begin with two grown wild snails. That check is proved to pass every tank that the page can make, though writing and reading the JSON is only tested. A tank from before there were plans opens with every plan all grazing. Rows are never saved, but are worked out again from the diary. If an earlier release left a tank under its own key, that's used whenever there's no newer one that can be read, and it's never changed.
 
-**Where the proofs stop.** A save that was edited by hand gets no harder check than that. A wild snail's parents and a released parent aren't in the tank, so such a save can give one any table that fits its child's, and a different one for each child. It can also change a wild snail's table, or name a parent that isn't grown, or one snail as both parents. Hatching doesn't refuse those last two either, though the page never lays such an egg. Nor can the check tell an edit that agrees with itself, such as another diary. The proofs are about one tank's history. The compiler checks that a tank is only saved by `saving.change`, which hands each action the tank as it was last saved. That care, planning, growing, Finish, hatching and release each change that tank, and don't put an older copy in its place, is only tested, so a new action needs adding to sharing.tests. Nor do the proofs cover two windows, beyond showing that any action that changes anything gives the tank a count of hatchings, releases, days and changes of plan that it has never had before, which is what names its lock. Except for the check, choosing a pair, laying eggs and the actions, they're about calls that return, and don't rule out a panic.
+**Where the proofs stop.** A save that was edited by hand gets no harder check than that. A wild snail's parents and a released parent aren't in the tank, so such a save can give one any table that fits its child's, and a different one for each child. It can also change a wild snail's table, or name a parent that isn't grown, or one snail as both parents. Hatching doesn't refuse those last two either, though the page never lays such an egg. Nor can the check tell an edit that agrees with itself, such as another diary. The proofs are about one tank's history. The compiler checks that a tank is only saved by `saving.change_with`, which hands each action the tank as it was last saved. That care, planning, Undo, growing, Finish, hatching and release each change that tank, and don't put an older copy in its place, is only tested, so a new action needs adding to sharing.tests. Nor do the proofs cover two windows, beyond showing that any action that changes anything gives the tank a count of hatchings, releases, days and changes of plan that it has never had before, which is what names its lock. Except for the check, choosing a pair, laying eggs and the actions, they're about calls that return, and don't rule out a panic.
 
-**Only tested:** that the buttons give and plan the right care for the right snail and day, that planning pauses it, that Clear plan asks first, which rows are shaded, where the view scrolls, the phone's layout, that another tab doesn't displace the snail on show, that the canvases and lists are handed that snail's data, the words that explain a cell or a mark, that no two snails share a name, the odds of inheritance, that looks come from both parents, saving, a crash, two windows at once, the spiral and the PNG. The compiler checks that every release goes through one function, and that this asks you first is tested. It also checks that only the Grow button sets days passing, and that a hatchling waits is tested. Families are tested on well-known tables, and on drawn stripes, bands and checks with flaws. Every form is tested to show its newest rows without being turned, but only the part of them that faces you, so a hatchling whose few speckles are all on the far side can still look blank. The spiral rounds off the corners of cells and hides some under later turns, so the unrolled shell is the exact picture.
+**Only tested:** that the buttons give and plan the right care for the right snail and day, that planning and Undo pause it, when Undo is disabled and what it says, that Clear plan asks first, which rows are shaded, where the view scrolls, the phone's layout, that another tab doesn't displace the snail on show, that the canvases and lists are handed that snail's data, the words that explain a cell or a mark, that no two snails share a name, the odds of inheritance, that looks come from both parents, saving, a crash, two windows at once, the spiral and the PNG. The compiler checks that every release goes through one function, and that this asks you first is tested. It also checks that only the Grow button sets days passing, and that a hatchling waits is tested. Families are tested on well-known tables, and on drawn stripes, bands and checks with flaws. Every form is tested to show its newest rows without being turned, but only the part of them that faces you, so a hatchling whose few speckles are all on the far side can still look blank. The spiral rounds off the corners of cells and hides some under later turns, so the unrolled shell is the exact picture.
 
 ## The code
 
