@@ -50,23 +50,43 @@ That rests on the browser's locks, which leaves these limits. A site on plain ht
 
 ## What's proved, and what's only tested
 
-These are proved, in site/src/rules and site/src/paint:
+The proofs are in site/src/rules and site/src/paint. They cover what each action does to the tank that it's given. They don't cover the buttons, saving, a crash or two windows, so they don't show that your work is never lost. REVIEWS.md has a case in which it is.
+
+**Proved:**
 
 - **Rows.** A shell's first row is its egg's, and every cell of every later row keeps rule 1. A snail prints what its egg's preview showed, for as long as it only grazes. A table's number spells its entries.
-- **Inheritance.** Every table keeps rule 2 against the parents' tables that it records, and those are the tables of the snails that it names, for each of them that's still in the tank. An egg hatches only while both are there.
-- **Breeding.** Any tank has two different grown snails to cross, and they're the two that you chose if both are there and grown. They lay six eggs without a panic, and that tank refuses none of them unless it has used up all 2^56 ids.
-- **Plans.** A routine plans its care on just its own unprinted days, for just that snail, and counts them rightly. Planning one day and clearing a plan are routines too. A typed day or routine is accepted just when its numbers are in range and in order. A change of plan is refused only if the snail has gone, or the tank has already counted 2^56 of them.
-- **Undo.** A change that's undone straight away leaves every day's care, and every cell of the forecast, as it was. Undoing any change gives the old care back to just those unprinted days that still have the care that it gave them, for just that snail, and counts them rightly. It's refused only when a change of plan would be. A change joins the end of its own snail's list just when it altered some day's care, and forgetting the last one leaves the rest. That the page records each change and hands Undo the right one is only tested.
-- **The forecast.** It begins with the printed rows, and a snail prints it cell for cell for as long as no day's care is changed. Only planning, Undo and care by hand can change that, and any method that's added to the tank has to prove the same. The forecast's words give the family and repeat that the catalog finds in those rows. A day's care is found to change nothing just when its row is what grazing would print, which is never so for a chill.
-- **Actions.** Care gives just that day to just that snail, and leaves its later days as they were planned. Growing gives it just the planned days. Hatching adds one snail, with an id that no other has had, and a plan that's all grazing. A release takes only that snail, and never a wild one. None of them panics, and nor does a change of plan or undoing one. No run of these actions, changes of plan and undoings alters a snail's egg or a row that it has printed, and any method that's added to the tank has to prove the same.
-- **The catalog.** A listing's words give a period and days on which that snail's rows really repeat, and no other repeat beats it in rule 3's order. It says "No repeat found" just when there's none.
+- **Inheritance.** Every table keeps rule 2 against the parents' tables that it records. For a parent that's still in the tank, that record is its real table. An egg hatches only while both parents are there.
+- **Breeding.** There are always two different grown snails to cross, and they're the two that you chose if both are there and grown. They lay six eggs, and the tank accepts any of them.
+- **Plans.** A routine plans its care on just its own unprinted days, for just that snail, and counts them rightly. A day or a routine is accepted just when its numbers are in range and in order.
+- **Undo.** A change that's undone straight away leaves every day's care, and every cell of the forecast, as it was. Undone later, it gives the old care back to just those unprinted days that still have the care that it gave them. Undo touches no other snail, and rightly counts the days that it changed. Each snail's list keeps its changes in order, and leaves out any that altered no day.
+- **The forecast.** It begins with the printed rows, and a snail prints it cell for cell unless a day's care is changed. Only planning, Undo and care by hand can do that. The forecast names the repeat that the catalog would. A day's care is found to change nothing just when its row is what grazing would print, which is never so for a chill.
+- **Actions.** Care gives just the next day to just that snail, and leaves its later days as they were planned. Growing gives it just the planned days. Hatching adds one snail, with an id that no other has had, and a plan that's all grazing. A release takes only that snail, and never a wild one. No action alters a snail's egg or a row that it has printed, and any that's added to the tank has to prove the same.
+- **The catalog.** A listing gives a period and days on which that snail's rows really repeat, and no other repeat beats it in rule 3's order. It says "No repeat found" just when there's none.
 - **Flat pictures.** A repeat's motif, tiled, gives the rows that were printed on the repeat's days. Each pixel of an unrolled shell or a wallpaper has the color of its own cell, however the wallpaper is sized, slid or mirrored.
+- **Refusals.** The tank accepts any change of plan, or Undo, for a snail that's still there. It has room for 2^56 of those, and as many snails. The page can still refuse any action while another window is saving.
+- **Panics.** There's none in choosing a pair, laying eggs, care, growing, hatching, a release, planning or Undo. The other proofs don't rule one out.
 
-**Checked as a saved tank is read.** It's refused, with a warning, if a table breaks rule 2, if a snail's record of a parent differs from that parent, if a snail names a parent that didn't hatch before it or has more generations than there were snails before it, if its ids repeat or are out of order, if a plan has a day that's printed or is after day 360, or if it doesn't begin with two grown wild snails. That check is proved to pass every tank that the page can make, though writing and reading the JSON is only tested. A tank from before there were plans opens with every plan all grazing. Rows are never saved, but are worked out again from the diary. If an earlier release left a tank under its own key, that's used whenever there's no newer one that can be read, and it's never changed.
+**Only tested:**
 
-**Where the proofs stop.** A save that was edited by hand gets no harder check than that. A wild snail's parents and a released parent aren't in the tank, so such a save can give one any table that fits its child's, and a different one for each child. It can also change a wild snail's table, or name a parent that isn't grown, or one snail as both parents. Hatching doesn't refuse those last two either, though the page never lays such an egg. Nor can the check tell an edit that agrees with itself, such as another diary. The proofs are about one tank's history. The compiler checks that a tank is only saved by `saving.change_with`, which hands each action the tank as it was last saved. That care, planning, Undo, growing, Finish, hatching and release each change that tank, and don't put an older copy in its place, is only tested, so a new action needs adding to sharing.tests. Nor do the proofs cover two windows, beyond showing that any action that changes anything gives the tank a count of hatchings, releases, days and changes of plan that it has never had before, which is what names its lock. Except for the check, choosing a pair, laying eggs and the actions, they're about calls that return, and don't rule out a panic.
+- **The controls:** that each button acts on the right snail, day and care, and that typed text is read as the right number. That only Grow sets days passing, that a hatchling waits, and that planning and Undo pause the snail. That Clear plan and Release ask first.
+- **The Undo button:** that the page records each change and undoes the right one, when the button is disabled, and what it says.
+- **What's shown:** that the pictures and lists are those of the right snail, which rows are shaded, the words that explain a cell or a mark, where the view scrolls, the phone's layout and the PNG. That another window doesn't displace the snail on show.
+- **Saving:** writing and reading the tank, a crash, and two windows at once. It's proved that each changed tank gets counts that it has never had before, and those name its lock. The compiler checks that actions save only through `saving.change_with`. That each one starts from the last save, and not from an older copy, is only tested, so a new action needs adding to sharing.tests.
+- **Families,** including that the forecast and the catalog name the same one. They're tested on well-known tables, and on drawn stripes, bands and checks with flaws.
+- **Breeding:** the odds of inheritance, that looks come from both parents, and that no two snails share a name.
+- **The spiral.** Every form shows its newest rows without being turned, but only the part of them that faces you, so a hatchling whose few speckles are all on the far side can look blank. The spiral rounds off the corners of cells and hides some under later turns, so the unrolled shell is the exact picture.
 
-**Only tested:** that the buttons give and plan the right care for the right snail and day, that planning and Undo pause it, when Undo is disabled and what it says, that Clear plan asks first, which rows are shaded, where the view scrolls, the phone's layout, that another tab doesn't displace the snail on show, that the canvases and lists are handed that snail's data, the words that explain a cell or a mark, that no two snails share a name, the odds of inheritance, that looks come from both parents, saving, a crash, two windows at once, the spiral and the PNG. The compiler checks that every release goes through one function, and that this asks you first is tested. It also checks that only the Grow button sets days passing, and that a hatchling waits is tested. Families are tested on well-known tables, and on drawn stripes, bands and checks with flaws. Every form is tested to show its newest rows without being turned, but only the part of them that faces you, so a hatchling whose few speckles are all on the far side can still look blank. The spiral rounds off the corners of cells and hides some under later turns, so the unrolled shell is the exact picture.
+**Checked as a saved tank is read.** The check is proved to pass every tank that the page can make. A tank is refused, with a warning, if:
+
+- a table breaks rule 2, or a snail's record of a parent's table differs from that parent's;
+- a snail names a parent that didn't hatch before it, or has more generations than there were snails before it;
+- its ids repeat or are out of order;
+- a plan has a day that's printed or is after day 360; or
+- it doesn't begin with two grown wild snails.
+
+A save that was edited by hand gets no harder check than that. It can have another diary, another table for a wild snail, or any table that fits for a parent that's not in the tank. It can also name a parent that isn't grown, or one snail as both parents. Hatching doesn't refuse those last two either, though the page never lays such an egg.
+
+Rows are never saved, but are worked out again from the diary of each day's care. A tank from before there were plans opens with every plan all grazing. If an earlier release left a tank under its own key, that's used whenever there's no newer one that can be read, and it's never changed.
 
 ## The code
 
