@@ -36,3 +36,38 @@ README.md names each of these gaps. They aren't counted as bugs, but each can co
 - Double taps on Hatch and on Clear plan's dialog, odd text for a day, and the largest and smallest wallpaper cells, slid and mirrored.
 - Undo at 320, 360, 390 and 1280 wide, where the shell holds still, and with the planned spiral showing.
 - Two windows that plan and undo the same day, and a full store, which the page warns of.
+
+## 2027-01-08, second review, at 840c996
+
+This one looked where the first didn't: at families, breeding, the catalog's table, the keyboard and the browser's own ways of stopping a page. One new bug was found, and it loses no work. The code hasn't changed since the first review, so its bug is still open. Everything here was seen in the built page, in Chromium. Cells count from 0.
+
+### Bug: shells of slanting bars are named Lace
+
+**Input.** In a new tank, do either of these, with no care but grazing:
+
+- Cross Tamsin and Coralie, lay eggs until one has table 166 or 180, hatch it, and press Finish. It went wrong for 3 of 20 such eggs. One had table 166, with cells 24, 30, 32, 55, 66 and 71 on in its first row.
+- Do the same with Moss and Barnaby, and table 41 or 107. It went wrong for 10 of 10, which took 32 clutches to find. One had table 107, with cells 11 and 67 on.
+
+The smallest case, put in a saved tank, is table 166 or 180 with cells 10 and 12 on.
+
+**Right answer.** Slanting bars. README.md says "A lip that slips sideways as a whole is Slanting bars, even if its ground blinks." The shell of table 166 is nothing but straight, parallel, slanting lines on a bare ground. From day 4 to day 360, each row is the row of four days before, moved four cells, in all 72 cells. The shell of table 107 is one broad slanting bar on a blinking ground, and slips in the same way from day 7 on. The owner has said that families are the catalog's only goal (the ticket in 53992bd).
+
+**What it did.** The forecast, the finished shell and the catalog say Lace, which the page explains as "Restless, with no room for a tent". The repeat beside it is right. With cells 10 and 11 on, or 10 and 13, the same two tables are named Slanting bars.
+
+**How often.** Of 768 shells, three for each table, 14 slipped as a whole and were named Lace. They had tables 41, 97, 107, 121, 166 and 180. Three more, of tables 82 and 167, slipped 16 cells in 16 rows and were named Triangles, which an owner might fairly want.
+
+### For the owner to decide
+
+- **Opening a second window doesn't pause the first.** README.md says that turning to another window pauses the snail. With Pip growing, I opened a new window, which took the focus. Pip went from day 171 to day 195 while I watched it there, and stopped only at my first click. Those days can't be taken back.
+- **"Breed from" drops the eggs without asking.** Hatch an egg, Finish it, and press "Breed from Winkle". Winkle's twin can't be hatched after that, even if its parents are chosen again. A reload does the same. README.md names both, but the page warns of neither.
+- **Selecting the Day field's text can change the day.** With 200 typed, I dragged leftward across it and let go over the unrolled shell. The field then said 142.
+
+### What else I tried, and found right
+
+- 1,050 eggs, and 35 hatchlings bred from one another, with releases in between. Every entry was its named parent's or a true mutation. Where the parents agreed, 10.4% mutated, and where they differed, 49% came from the mother. Each hatchling had its egg's preview, looks and parents.
+- 420 cells, printed and forecast, pointed at with the mouse. The words for each matched a separate model.
+- Stripes and Bands in those 768 shells, against README.md's rule of 54 cells. The only ones named otherwise were 15 that blink, and were named Slanting bars.
+- The catalog's search, paging and five sorts, with 261 shells. A search matches each word by itself, so "every 8 rows" also finds other repeats that have an 8 in their line.
+- Killing the browser during Grow, which lost two days at Brisk, and just after a release. Killing only the page's process, quitting, going away and Back, and a frozen window beside a live one lost nothing. With storage blocked, the page warns and carries on.
+- A double tap on Release, with "Let it go" appearing under the finger, releases nothing.
+- Pause and 15 quick chills on a phone's screen, with the CPU slowed 6 times and 157 snails. The order of the Tab key, the memory used by 50 seconds of Spin, and a downloaded PNG, pixel for pixel.
