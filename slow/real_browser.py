@@ -3,122 +3,16 @@
 
 Run it from the project's top, with Chromium on the PATH. It builds the site first.
 """
-import fcntl
-import functools
-import http.server
-import json
-import os
 import random
 import re
-import signal
 import subprocess
+import sys
 import tempfile
-import threading
 import time
 import unittest
 
-
-class QuietFiles(http.server.SimpleHTTPRequestHandler):
-    def log_message(self, *_):
-        pass
-
-
-class Browser:
-    """A Chromium, driven through its DevTools pipe, which is killed when its `with` ends."""
-
-    def __init__(self, profile):
-        (requests, to_browser), (from_browser, replies) = os.pipe(), os.pipe()
-
-        def attach_pipes():
-            spares = [fcntl.fcntl(end, fcntl.F_DUPFD, 5) for end in (requests, replies)]
-            os.dup2(spares[0], 3)
-            os.dup2(spares[1], 4)
-
-        flags = ["--headless=new", "--remote-debugging-pipe", "--window-size=1280,900"]
-        flags.append("--host-resolver-rules=MAP snails.test 127.0.0.1")
-        if os.getuid() == 0:
-            flags.append("--no-sandbox")
-        self.process = subprocess.Popen(
-            ["chromium", *flags, f"--user-data-dir={profile}"],
-            preexec_fn=attach_pipes,
-            close_fds=False,
-            start_new_session=True,
-            stderr=subprocess.DEVNULL,
-        )
-        os.close(requests)
-        os.close(replies)
-        self.to_browser, self.from_browser = open(to_browser, "w"), open(from_browser, "rb")
-
-    def __enter__(self):
-        return self
-
-    def __exit__(self, *_):
-        os.killpg(self.process.pid, signal.SIGKILL)
-        self.process.wait()
-        self.to_browser.close()
-        self.from_browser.close()
-
-    def call(self, method, session=None, **params):
-        request = {"id": 1, "method": method, "params": params}
-        if session:
-            request["sessionId"] = session
-        print(json.dumps(request), end="\0", file=self.to_browser, flush=True)
-        while True:
-            reply = json.loads(bytes(iter(lambda: self.from_browser.read(1)[0], 0)))
-            if "id" in reply:
-                return reply["result"]
-
-
-class Window:
-    def __init__(self, browser, address):
-        target = browser.call("Target.createTarget", url=address, newWindow=True)
-        session = browser.call("Target.attachToTarget", flatten=True, **target)["sessionId"]
-        self.call = functools.partial(browser.call, session=session)
-        time.sleep(3)
-
-    def run(self, script):
-        answer = self.call("Runtime.evaluate", expression=script, returnByValue=True)
-        assert "exceptionDetails" not in answer, answer
-        return answer["result"].get("value")
-
-    def texts(self, selector):
-        return self.run(f"[...document.querySelectorAll('{selector}')].map(it => it.textContent)")
-
-    def click(self, label, pause=0.6, hold=0.08):
-        box = self.run(f"""[...document.querySelectorAll('button')]
-            .find(it => (it.ariaLabel ?? it.textContent) == '{label}')
-            .getBoundingClientRect().toJSON()""")
-        place = {"x": box["x"] + 9, "y": box["y"] + 9, "button": "left", "clickCount": 1}
-        self.call("Input.dispatchMouseEvent", type="mousePressed", **place)
-        time.sleep(hold)
-        self.call("Input.dispatchMouseEvent", type="mouseReleased", **place)
-        time.sleep(pause)
-
-    def reload(self):
-        self.call("Page.reload")
-        time.sleep(3)
-
-    def wait_for_button(self, label):
-        deadline = time.monotonic() + 10
-        while label not in self.texts("button"):
-            assert time.monotonic() < deadline, f"there's no {label} button"
-            time.sleep(0.02)
-
-    def record(self, selector):
-        """Keeps each text that the element shows from now on, in the page's `shown`."""
-        self.run(f"""window.shown = []
-            new MutationObserver(() => {{
-              const text = document.querySelector('{selector}').textContent
-              if (text != shown.at(-1)) shown.push(text)
-            }}).observe(document.body, {{ subtree: true, childList: true, characterData: true }})""")
-
-    def recorded_numbers(self):
-        return [int(re.search(r"\d+", text)[0]) for text in self.run("shown")]
-
-    def set_pace(self, pace):
-        self.run(f"""const field = document.querySelector('[aria-label=Pace]')
-            field.value = '{pace}'
-            field.dispatchEvent(new Event('change', {{ bubbles: true }}))""")
+sys.path.insert(0, "test")
+from chromium import Browser, Window, serve
 
 
 class LostWork(unittest.TestCase):
@@ -126,11 +20,7 @@ class LostWork(unittest.TestCase):
     def setUpClass(cls):
         site = cls.enterClassContext(tempfile.TemporaryDirectory()) + "/site"
         subprocess.run(["stet", "build", "-o", site], check=True)
-        files = functools.partial(QuietFiles, directory=site)
-        server = cls.enterClassContext(http.server.ThreadingHTTPServer(("127.0.0.1", 0), files))
-        threading.Thread(target=server.serve_forever, daemon=True).start()
-        cls.addClassCleanup(server.shutdown)
-        cls.address = f"http://127.0.0.1:{server.server_port}/"
+        cls.address = cls.enterClassContext(serve(site))
 
     def setUp(self):
         self.profile = self.enterContext(tempfile.TemporaryDirectory(ignore_cleanup_errors=True))
