@@ -3,8 +3,10 @@
 
 Run it from the project's top, with Chromium on the PATH. It builds the site first.
 """
+import itertools
 import random
 import re
+import shutil
 import subprocess
 import sys
 import tempfile
@@ -139,6 +141,65 @@ class LostWork(unittest.TestCase):
         self.assertEqual(len(shelf), 9)
         with Browser(self.profile) as browser:
             self.assertEqual(Window(browser, self.address).texts(".shelf button"), shelf)
+
+    def crash_with_eight_snails(self):
+        """Gives a function that opens a fresh copy of the browser that was killed."""
+        with Browser(f"{self.profile}/killed") as browser:
+            window = Window(browser, self.address, pause=0)
+            window.click("Chill", pause=8)
+            for egg in [1, 2]:
+                for label in ["Breed", f"Hatch: egg {egg}", "Finish"]:
+                    window.click(label)
+            time.sleep(20)
+
+        def reopen():
+            copy = tempfile.mkdtemp(dir=self.profile)
+            shutil.copytree(f"{self.profile}/killed", copy, symlinks=True, dirs_exist_ok=True)
+            return Browser(copy)
+
+        return reopen
+
+    def test_a_press_as_soon_as_the_page_shows_after_a_crash_loses_nothing(self):
+        reopen = self.crash_with_eight_snails()
+        presses = [
+            ("Feast", "Day 152", ["2 feasts", "2 fasts", "1 chill"], 0),
+            ("Finish", "Day 360", ["1 feast", "2 fasts", "1 chill"], 0),
+            ("Plan fast", "Day 151", ["1 feast", "2 fasts", "1 chill"], 1),
+        ]
+        for (label, day, tally, plans), slowdown, is_scripted in itertools.product(
+            presses, [1, 6], [False, True]
+        ):
+            with self.subTest(label, slowdown=slowdown, is_scripted=is_scripted), reopen() as browser:
+                script = at_first_sight(label, is_scripted)
+                window = Window(browser, self.address, script, slowdown, pause=0)
+                if not is_scripted:
+                    window.click(label, hold=0)
+                time.sleep(4)
+                self.assertEqual(window.run("sessionStorage.snailsAtFirst"), "6")
+                self.assertEqual(window.texts("[data-kind=error]"), [])
+                for _ in ["before a reload", "after it"]:
+                    self.assertEqual(len(window.texts(".shelf button")), 8)
+                    window.run("document.querySelector('.shelf [aria-label=Pip]').click()")
+                    time.sleep(1)
+                    self.assertEqual(window.texts("#age"), [f"{day} of 360"])
+                    self.assertEqual(window.texts("#tally span"), tally)
+                    self.assertEqual(len(window.texts(".planned")), plans)
+                    window.reload()
+
+
+def at_first_sight(label, presses):
+    """A script that types day 160 the moment that the page first shows, and may press a button."""
+    return f"""new MutationObserver(() => {{
+          const field = document.querySelector('#day')
+          if (!field || sessionStorage.snailsAtFirst) return
+          sessionStorage.snailsAtFirst = document.querySelectorAll('.shelf button').length
+          field.value = 160
+          field.dispatchEvent(new Event('input', {{ bubbles: true }}))
+          if ({int(presses)}) {{
+            [...document.querySelectorAll('button')]
+              .find(it => (it.ariaLabel ?? it.textContent) == '{label}').click()
+          }}
+        }}).observe(document, {{ subtree: true, childList: true }})"""
 
 
 if __name__ == "__main__":

@@ -76,16 +76,28 @@ class Browser:
 
 
 class Window:
-    def __init__(self, browser, address):
-        target = browser.call("Target.createTarget", url=address, newWindow=True)
+    def __init__(self, browser, address, script="", slowdown=1, pause=3):
+        """Opens the page in a new window. The script runs before the page's own, at each load."""
+        target = browser.call("Target.createTarget", url="about:blank", newWindow=True)
         session = browser.call("Target.attachToTarget", flatten=True, **target)["sessionId"]
         self.call = functools.partial(browser.call, session=session)
-        time.sleep(3)
+        self.call("Page.enable")
+        self.call("Page.addScriptToEvaluateOnNewDocument", source=script)
+        self.call("Emulation.setCPUThrottlingRate", rate=slowdown)
+        self.call("Page.navigate", url=address)
+        self.wait_until("document.querySelector('#age')")
+        time.sleep(pause)
 
     def run(self, script):
         answer = self.call("Runtime.evaluate", expression=script, returnByValue=True)
         assert "exceptionDetails" not in answer, answer
         return answer["result"].get("value")
+
+    def wait_until(self, condition):
+        deadline = time.monotonic() + 30
+        while not self.run(f"!!({condition})"):
+            assert time.monotonic() < deadline, f"waited in vain for {condition}"
+            time.sleep(0.005)
 
     def texts(self, selector):
         return self.run(f"[...document.querySelectorAll('{selector}')].map(it => it.textContent)")
