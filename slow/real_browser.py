@@ -4,6 +4,8 @@
 Run it from the project's top, with Chromium on the PATH. It builds the site first.
 """
 import itertools
+import json
+import os
 import random
 import re
 import shutil
@@ -14,7 +16,7 @@ import time
 import unittest
 
 sys.path.insert(0, "test")
-from chromium import Browser, Window, serve
+from chromium import HELD_DATABASE, Browser, Window, serve
 
 
 class LostWork(unittest.TestCase):
@@ -175,7 +177,7 @@ class LostWork(unittest.TestCase):
                 if not is_scripted:
                     window.click(label, hold=0)
                 time.sleep(4)
-                self.assertEqual(window.run("sessionStorage.snailsAtFirst"), "6")
+                self.assertEqual(window.run("window.snailsAtFirst"), "6")
                 self.assertEqual(window.texts("[data-kind=error]"), [])
                 for _ in ["before a reload", "after it"]:
                     self.assertEqual(len(window.texts(".shelf button")), 8)
@@ -186,13 +188,36 @@ class LostWork(unittest.TestCase):
                     self.assertEqual(len(window.texts(".planned")), plans)
                     window.reload()
 
+    def test_a_database_that_takes_very_long_to_open_is_not_saved_over(self):
+        with self.crash_with_eight_snails()() as browser:
+            window = Window(browser, self.address, HELD_DATABASE, pause=25)
+            window.run("answer()")
+            window.click("Feast", pause=4)
+            self.assertIn("reload the page", "".join(window.texts("[data-kind=error]")))
+            window.reload()
+            self.assertEqual(len(window.texts(".shelf button")), 8)
+
+    def test_with_storage_blocked_the_page_warns_and_carries_on(self):
+        block_storage(self.profile)
+        with Browser(self.profile) as browser:
+            window = Window(browser, self.address, at_first_sight("Feast", True))
+            window.click("Chill")
+            self.assertEqual(window.texts("#age"), ["Day 152 of 360"])
+            self.assertIn("save", "".join(window.texts("[role=alert]")))
+
+
+def block_storage(profile):
+    os.mkdir(f"{profile}/Default")
+    with open(f"{profile}/Default/Preferences", "w") as file:
+        json.dump({"profile": {"default_content_setting_values": {"cookies": 2}}}, file)
+
 
 def at_first_sight(label, presses):
     """A script that types day 160 the moment that the page first shows, and may press a button."""
     return f"""new MutationObserver(() => {{
           const field = document.querySelector('#day')
-          if (!field || sessionStorage.snailsAtFirst) return
-          sessionStorage.snailsAtFirst = document.querySelectorAll('.shelf button').length
+          if (!field || window.snailsAtFirst || performance.navigation.type != 0) return
+          window.snailsAtFirst = document.querySelectorAll('.shelf button').length
           field.value = 160
           field.dispatchEvent(new Event('input', {{ bubbles: true }}))
           if ({int(presses)}) {{

@@ -11,6 +11,21 @@ import subprocess
 import threading
 import time
 
+# With this script, the first database that the page opens doesn't answer until `answer` is called.
+HELD_DATABASE = """
+  const open = IDBFactory.prototype.open
+  IDBFactory.prototype.open = function (...details) {
+    IDBFactory.prototype.open = open
+    const request = open.apply(this, details)
+    if (!sessionStorage.wasHeld) request.addEventListener('success', event => {
+      event.stopImmediatePropagation()
+      sessionStorage.wasHeld = true
+      window.answer = () => request.dispatchEvent(new Event('success'))
+    }, { once: true })
+    return request
+  }
+"""
+
 
 class QuietFiles(http.server.SimpleHTTPRequestHandler):
     def log_message(self, *_):
@@ -59,10 +74,16 @@ class Browser:
         return self
 
     def __exit__(self, *_):
-        os.killpg(self.process.pid, signal.SIGKILL)
+        with contextlib.suppress(ProcessLookupError):
+            os.killpg(self.process.pid, signal.SIGKILL)
         self.process.wait()
         self.to_browser.close()
         self.from_browser.close()
+
+    def quit(self):
+        """Ends the browser as a person would, so that it writes everything to disk."""
+        self.call("Browser.close")
+        self.process.wait()
 
     def call(self, method, session=None, **params):
         request = {"id": 1, "method": method, "params": params}
@@ -112,9 +133,11 @@ class Window:
         self.call("Input.dispatchMouseEvent", type="mouseReleased", **place)
         time.sleep(pause)
 
-    def reload(self):
+    def reload(self, pause=3):
+        self.run("window.isOld = true")
         self.call("Page.reload")
-        time.sleep(3)
+        self.wait_until("!window.isOld && document.querySelector('#age')")
+        time.sleep(pause)
 
     def wait_for_button(self, label):
         deadline = time.monotonic() + 10
