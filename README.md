@@ -3,9 +3,9 @@
 Breed sea snails that print their shells one row a day. It's a web page that draws on 2D canvases, written in Stet. Stet's pages are experimental, and this one has been tried only in Chromium.
 
     stet run --watch        # serves it, with Node 22.15 or later
-    stet test               # runs the tests, some of them in Chromium
+    stet test --scripts     # runs the tests, some of them in Chromium, with Python 3.11 or later
     stet prove              # proves the claims
-    slow/real_browser.py    # tries two windows and a crash, in five minutes, with Python 3.11 or later
+    slow/real_browser.py    # tries two windows and a crash, in real time, which takes ten minutes
 
 ## How to use it
 
@@ -24,6 +24,8 @@ Your snails and their plans are saved in the browser, and outlast a crash. Eggs 
 **Only one window can save over any one tank.** A window that hasn't yet heard of another's save waits for it, and then acts on that tank. After three seconds it gives up, changes nothing and says so. So a day that a window has shown is never taken back, and nor is a hatching or a release, and a change to a plan is never lost to an older save.
 
 That rests on the browser's locks, which leaves these limits. A site on plain http has no locks, unless it's on localhost, so there two windows that save at nearly the same moment can still lose a change. So can a window that's still running an earlier release, which also drops every plan when it saves. A lock lasts for a minute or until its window is closed or reloaded, so it doesn't stop a window that hears of a save later than that. A crash can take the last moment's work, and if the browser won't save at all, the page says so and carries on until it's closed.
+
+**Nothing is saved until the last saved tank has loaded.** After a crash, the page can show an older tank for a moment. A press in that moment waits, and then acts on the last saved tank. After three seconds it gives up, changes nothing and says so. Care or Finish also says so if its snail turns out to be grown or gone. If loading takes over 15 seconds, every change is refused until a reload. The limit is that a browser whose database fails outright as the page opens looks like one that has saved nothing there, so the page carries on from the tank that it shows.
 
 ## The rules
 
@@ -50,7 +52,7 @@ That rests on the browser's locks, which leaves these limits. A site on plain ht
 
 ## What's proved, and what's only tested
 
-The proofs are in site/src/rules and site/src/paint. They cover what each action does to the tank that it's given. They don't cover the buttons, saving, a crash or two windows, so they don't show that your work is never lost. REVIEWS.md has a case in which it is.
+The proofs are in site/src/rules and site/src/paint. They cover what each action does to the tank that it's given. They don't cover the buttons, saving, a crash or two windows, so they don't show that your work is never lost.
 
 **Proved:**
 
@@ -71,7 +73,7 @@ The proofs are in site/src/rules and site/src/paint. They cover what each action
 - **The controls:** that each button acts on the right snail, day and care, and that typed text is read as the right number. That only Grow sets days passing, that a hatchling waits, and that planning and Undo pause the snail. That Clear plan and Release ask first.
 - **The Undo button:** that the page records each change and undoes the right one, when the button is disabled, and what it says.
 - **What's shown:** that the pictures and lists are those of the right snail, which rows are shaded, the words that explain a cell or a mark, where the view scrolls, the phone's layout and the PNG. That another window doesn't displace the snail on show.
-- **Saving:** writing and reading the tank, a crash, and two windows at once. It's proved that each changed tank gets counts that it has never had before, and those name its lock. The compiler checks that actions save only through `saving.change_with`. That each one starts from the last save, and not from an older copy, is only tested, so a new action needs adding to sharing.tests.
+- **Saving:** writing and reading the tank, a crash, and two windows at once. It's proved that each changed tank gets counts that it has never had before, and those name its lock. The compiler checks that actions save only through `saving.change_with`. That each one starts from the last save, and not from an older copy, is only tested, so a new action needs adding to sharing.tests and test/crash.py. The wait after a crash rests on the order in which Stet reads the browser's databases, which that script checks too.
 - **Families,** including that the forecast and the catalog name the same one. They're tested on well-known tables, and on drawn stripes, bands and checks with flaws.
 - **Breeding:** the odds of inheritance, that looks come from both parents, and that no two snails share a name.
 - **The spiral.** Every form shows its newest rows without being turned, but only the part of them that faces you, so a hatchling whose few speckles are all on the far side can look blank. The spiral rounds off the corners of cells and hides some under later turns, so the unrolled shell is the exact picture.
@@ -90,6 +92,6 @@ Rows are never saved, but are worked out again from the diary of each day's care
 
 ## The code
 
-In site/src, rules/ has the rules, paint/ turns rows into pixels, and views/ has the markup. keeper.stet, planner.stet, nursery.stet and screens.stet hold the state, and saving.stet saves the tank, with the help of locks.stet. The spiral is drawn by a small triangle rasterizer, which runs as Wasm.
+In site/src, rules/ has the rules, paint/ turns rows into pixels, and views/ has the markup. keeper.stet, planner.stet, nursery.stet and screens.stet hold the state, and saving.stet saves the tank, with the help of locks.stet and recovery.stet. The spiral is drawn by a small triangle rasterizer, which runs as Wasm.
 
 The page uses Stet's look, icons, tabs, dialogs, toasts, tooltips, data table and gestures. It leaves out extra/zoomable, which pans a flat picture, since a drag here has to turn a solid, and the unrolled shell only scrolls. An inherited table is eight small diagrams with nothing to sort, so it isn't a data table.

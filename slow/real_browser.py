@@ -177,7 +177,7 @@ class LostWork(unittest.TestCase):
                 if not is_scripted:
                     window.click(label, hold=0)
                 time.sleep(4)
-                self.assertEqual(window.run("window.snailsAtFirst"), "6")
+                self.assertEqual(window.run("window.snailsAtFirst"), 6)
                 self.assertEqual(window.texts("[data-kind=error]"), [])
                 for _ in ["before a reload", "after it"]:
                     self.assertEqual(len(window.texts(".shelf button")), 8)

@@ -5,6 +5,7 @@ import widgets/toasts
 import ./rules/care { Care }
 import ./rules/diary { days_to_grow }
 import ./rules/snail { Egg, Snail }
+import ./rules/tank { Tank }
 import ./saving
 
 pub table Pace | label: Str | day_length: Duration {
@@ -58,13 +59,8 @@ task pass_days {
 }
 
 fn pass_day() {
-  if Window.is_visible() and not await follow_plan(1) { pause() }
-}
-
-// Returns false if another window kept it from being saved.
-fn follow_plan(days: Int) -> Bool {
   id = @snail.id
-  await saving.change(tank => tank.follow(id, days)) is not none
+  if Window.is_visible() and await saving.change(tank => tank.follow(id, 1)) is none { pause() }
 }
 
 pub fn find(id: Int) -> Snail? { @tank.get(id) }
@@ -83,14 +79,30 @@ pub fn pause_other_tabs() { @tab_in_use.set(@tab_id) }
 pub action finish() {
   overlap if running
 
-  _ = await follow_plan(days_to_grow)
+  await tend((tank, id) => tank.follow(id, days_to_grow))
 }
 
 pub action give(care: Care) {
   overlap if running
 
+  await tend((tank, id) => tank.care_for(id, care))
+}
+
+// Gives days to the snail on show. The last saved tank may be further on than the one that's shown,
+// so this says if that snail can't have any.
+fn tend(give_days: pure fn(edit Tank, Int)) {
   id = @snail.id
-  _ = await saving.change(tank => tank.care_for(id, care))
+  was_grown = await saving.change(tank => {
+    is_grown = tank.get(id)?.is_grown()
+    give_days(edit tank, id)
+    is_grown
+  }) else return
+
+  if was_grown is none {
+    toasts.show("That snail has left the tank, so nothing changed.", kind: :error)
+  } else if was_grown == true {
+    toasts.show("That snail is already grown, so nothing changed.", kind: :error)
+  }
 }
 
 // Returns false, and says why, if the egg didn't hatch.

@@ -1,4 +1,4 @@
-// Named locks, each of which only one window of this browser can hold at a time.
+// Named locks, which all of this browser's windows see. Only one window at a time can take each.
 import browser
 
 const hold_time = 1m
@@ -13,6 +13,19 @@ pub fn try_to_take(name: Text) -> Bool {
 }
 
 pub fn let_go(name: Text) { hold.stop_for(name) }
+
+// Holds a lock while doing some work, along with any other windows that are sharing it.
+pub fn share(name: Str, work: fn()) {
+  _ = await navigator.locks.request(name, LockOptions(mode: :shared), _ => await work()) catch _ {
+    await work()
+    return
+  }
+}
+
+pub fn is_held(name: Str) -> Bool {
+  locks = await navigator.locks.query() catch _ { return false }
+  (locks.held else []).any(lock => lock.name == name)
+}
 
 action hold(name: Text) {
   restart if running for name

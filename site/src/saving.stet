@@ -6,11 +6,17 @@
 import storage
 import widgets/toasts
 import ./locks
+import ./recovery
 import ./rules/tank { Tank }
 
 const retry_interval = 20ms
 const patience = 3s
-const refusal = "Another window is still saving your snails, so that wasn't done. Please try again."
+
+const still_saving =
+  "Another window is still saving your snails, so that wasn't done. Please try again."
+
+const still_loading =
+  "Your saved snails haven't loaded yet, so that wasn't done. Try again, or reload the page."
 
 // The area :unsent outlasts a crash. Earlier releases saved in :local, which is now only read.
 live old_save = storage.slot("tank", Tank())
@@ -52,11 +58,12 @@ pub fn change_with<T: Owned + Copy, R: Owned + Copy>(
     await sleep(retry_interval)
   }
 
-  toasts.show(refusal, kind: :error)
+  toasts.show(if recovery.is_over { still_saving } else { still_loading }, kind: :error)
   none
 }
 
 fn change_unless_behind<R: Owned + Copy>(make_change: pure fn(edit Tank) -> R) -> R? {
+  if not recovery.is_over { return none }
   @saved.read_again()
   name = lock_name()
 
