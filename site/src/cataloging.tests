@@ -1,5 +1,10 @@
+import json
 import test_tabs { css, open_tab }
-import ./helpers { drawn_row, text_of }
+import ./helpers { add_routine, drawn_row, text_of }
+import ./rules/diary { Diary }
+import ./rules/genome { Genome }
+import ./rules/row { Rule }
+import ./rules/tank { Tank }
 
 with test_tabs
 
@@ -41,4 +46,26 @@ test "a listing leads to its snail, and on to breeding from it" {
   expect text_of(tab, ".stage h2, #verdict") == "Barnaby | Repeats every 18 rows, days 0 to 360"
   tab.click("Breed from Barnaby")
   expect text_of(tab, "#parent-mother h3") == "Mother: Barnaby, table 170"
+}
+
+test "a line that steps every four days is Slanting bars, in the forecast and in the catalog" {
+  var saved = Tank().stand_in()
+  edit pip = saved.snails[5]
+  pip.egg.genome = Genome(Rule.numbered(166), Rule.numbered(166), [:mother; 8])
+  (pip.egg.speckles, pip.diary) = ([10, 12], Diary())
+  tab = open_tab("/")
+  tab.store(:unsent, "tank", json.encode(saved))
+  expect text_of(tab, "#outlook")
+    == "Forecast: it would be Slanting bars, repeating every 72 rows, days 0 to 360."
+  for step in ["Finish", "Catalog"] { tab.click(step) }
+  expect tab.texts(css("tbody tr"))[0]
+    == "Pip Slanting bars Repeats every 72 rows, days 0 to 360 166 0"
+}
+
+test "upright columns that wobble aren't Slanting bars" {
+  tab = open_tab("/")
+  add_routine(tab, "Fast", 2, 36, 360)
+  tab.click("Finish")
+  expect text_of(tab, "#verdict") == "Repeats every 4 rows, days 154 to 360"
+  expect text_of(tab, "#family") != "Slanting bars"
 }

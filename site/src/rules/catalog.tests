@@ -47,3 +47,9 @@ test "checks, thin bars on a bare lip and lace aren't taken for stripes or bands
   expect grazer(2, [10, 40]).0 == :bars
   expect grazer(75, [27, 53]).0 == :lace
 }
+
+test "shells that take four or eight days over each step are Slanting bars" {
+  expect grazer(each(166, 180), [10, 12]) == (:bars, "Repeats every 72 rows, days 0 to 360")
+  expect grazer(107, [11, 67]) == (:bars, "Repeats every 72 rows, days 7 to 360")
+  expect grazer(107, [19, 28, 32, 66]) == (:bars, "Repeats every 72 rows, days 27 to 360")
+}

@@ -27,6 +27,8 @@ test "simple tables give the other families" {
 test "a few disturbed rows don't change the family" {
   expect family_of(170, each_multiple(:chill, 30)) == :bars
   expect family_of(0, each_multiple(:feast, 30)) == :plain
+  chilled = diary_after(each_multiple(:chill, 30), 360)
+  expect classify(Shell(row_of([10, 40]), Rule.numbered(170), chilled).rows) == :bars
 }
 
 test "a fast wipes out the bars of rule 7, and leaves bands" {
