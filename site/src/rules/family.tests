@@ -93,3 +93,52 @@ test "neither a bare lip nor the inside of a large triangle makes stripes" {
   expect classify(painted((day, cell) => cell == 9 and day % 2 == 0)) == :checks
   expect family_of(157, each_multiple(:fast, 24)) == :triangles
 }
+
+// A lip that goes through the same rows again and again, and moves as a whole between rounds.
+data Lip { look: Look, distance: Distance, seed: Int }
+type Look = speckled | thin_line | blinking_ground | holding_still
+
+// Half way round the lip is as far one way as the other.
+type Distance = Int where -35 <= it <= 35 and it != 0
+
+// Each round takes `step_days`, and `steps_from_start` says how far the lip has got by that round.
+fn Lip.family(self, step_days: Int, steps_from_start: fn(Int) -> Int) -> Family {
+  var rng = random.new(@seed)
+  speckles = List.filled_by(step_days * 72, _ => rng.below(2) == 1)
+  classify(painted((day, cell) => {
+    phase = day % step_days
+    place = (cell - @distance * steps_from_start(day / step_days)).floor_mod(72)
+    match @look {
+      :speckled => speckles[phase * 72 + place]
+      :thin_line => place <= phase
+      :blinking_ground => (place <= phase) != (phase % 2 == 1)
+      :holding_still => speckles[place]
+    }
+  }))
+}
+
+type StepDays = Int where 1 <= it <= 16
+
+test "a lip that slips one way is Slanting bars just if a step takes eight days or fewer" (
+  lip: Lip,
+  step_days: StepDays,
+) {
+  expect (lip.family(step_days, round => round) == :bars) == (step_days <= 8)
+}
+
+test "a lip that steps one way and then back is never Slanting bars" (
+  lip: Lip,
+  step_days: StepDays,
+) {
+  expect lip.family(step_days, round => round % 2) != :bars
+}
+
+test "eight days for a step is the limit" {
+  lip = Lip { look: each(Look.thin_line, Look.holding_still), distance: each(-1, 1), seed: 0 }
+  expect [8, 9].map(days => lip.family(days, round => round) == :bars) == [true, false]
+}
+
+test "a step of half a motif, which the next undoes, isn't slipping" {
+  expect classify(Shell(row_of([36, 44]), Rule.numbered(54), diary_after(Routine {}, 360)).rows)
+    != :bars
+}
