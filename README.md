@@ -48,7 +48,9 @@ That rests on the browser's locks, which leaves these limits. A site on plain ht
 
 **6. A change that's undone straight away leaves the forecast just as it was, cell for cell.** What Undo does is saved like any other change to a plan.
 
-**Families** are a judgment by eye. Each row has a vote, and the shell joins the family with the most. A few cells out of step don't hide Stripes or Bands, which go by three quarters of the lip. A row votes for Stripes if at least 54 of the 72 cells have held still for the last 12 rows, some on and some off, and for Bands if 54 have blinked in step. The limit is that a lip with more than 18 cells out of step is still called Checks, Lace or Triangles, while a pattern that keeps within 18, such as a saw edge, is outvoted. A lip that slips sideways as a whole is Slanting bars, even if its ground blinks.
+**Families** are a judgment by eye. Each row has a vote, and the shell joins the family with the most. A few cells out of step don't hide Stripes or Bands, which go by three quarters of the lip. A row votes for Stripes if at least 54 of the 72 cells have held still for the last 12 rows, some on and some off, and for Bands if 54 have blinked in step. The limit is that a lip with more than 18 cells out of step is still called Checks, Lace or Triangles, while a pattern that keeps within 18, such as a saw edge, is outvoted.
+
+**A lip that keeps slipping the same way as a whole is Slanting bars, if each step takes eight days or fewer,** even if its ground blinks. A row votes for that if all 72 cells have just taken the same step twice running, however far it is. A step one way and then back isn't slipping. The limit is that a slower lip gets whichever other family fits, and so does one whose care comes so often that most rows haven't two whole steps behind them.
 
 ## What's proved, and what's only tested
 
@@ -74,7 +76,7 @@ The proofs are in site/src/rules and site/src/paint. They cover what each action
 - **The Undo button:** that the page records each change and undoes the right one, when the button is disabled, and what it says.
 - **What's shown:** that the pictures and lists are those of the right snail, which rows are shaded, the words that explain a cell or a mark, where the view scrolls, the phone's layout and the PNG. That another window doesn't displace the snail on show.
 - **Saving:** writing and reading the tank, a crash, and two windows at once. It's proved that each changed tank gets counts that it has never had before, and those name its lock. The compiler checks that actions save only through `saving.change_with`. That each one starts from the last save, and not from an older copy, is only tested, so a new action needs adding to sharing.tests and test/crash.py. The wait after a crash rests on the order in which Stet reads the browser's databases, which that script checks too.
-- **Families,** including that the forecast and the catalog name the same one. They're tested on well-known tables, and on drawn stripes, bands and checks with flaws.
+- **Families,** including that the forecast and the catalog name the same one. They're tested on well-known tables, on drawn stripes, bands and checks with flaws, and on drawn lips that slip or wobble at every pace.
 - **Breeding:** the odds of inheritance, that looks come from both parents, and that no two snails share a name.
 - **The spiral.** Every form shows its newest rows without being turned, but only the part of them that faces you, so a hatchling whose few speckles are all on the far side can look blank. The spiral rounds off the corners of cells and hides some under later turns, so the unrolled shell is the exact picture.
 

@@ -19,14 +19,42 @@ const rows_per_triangle = 12
 const most_cells = 54
 const run_rows = 12
 
+const most_days_per_step = 8
+
 // The family that most of the rows belong to.
 pub fn classify(rows: [Row]) -> Family {
   restless: Family = if has_enough_triangles(rows) { :triangles } else { :lace }
 
+  cells_on = rows.map(row => row.count(is_on => is_on))
   var votes = List<Family>()
-  for day in 2..rows.size { votes.push(settled_family(rows, day) else restless) }
+  for day in 2..rows.size {
+    votes.push(
+      if is_slipping(rows, cells_on, day) { :bars } else { settled_family(rows, day) else restless }
+    )
+  }
 
   Family.all.max_by(family => votes.count(vote => vote == family)) else panic("there are families")
+}
+
+// Whether the whole lip has just taken the same step twice running. Rows with different numbers of
+// cells on can't be a step apart, which rules most of them out quickly.
+fn is_slipping(rows: [Row], cells_on: [Int], day: Int) -> Bool {
+  any step_days in 1..=min(day / 2, most_days_per_step) {
+    first = day - 2 * step_days
+    cells_on[day] == cells_on[day - step_days]
+      and cells_on[day] == cells_on[first]
+      and is_two_steps(rows[first..=day], step_days)
+  }
+}
+
+fn is_two_steps(run: [Row], step_days: Int) -> Bool {
+  // A lip that ends as it began has held still, or has stepped back.
+  if run[0] == run[2 * step_days] { return false }
+  any distance in 1..lip_cells / 2 {
+    [-distance, distance].any(shift => every day in 0..=step_days {
+      is_shifted(run[day + step_days], run[day], shift)
+    })
+  }
 }
 
 // It's none if that day's row is nothing like the rows before it.
@@ -40,7 +68,6 @@ fn settled_family(rows: [Row], day: Int) -> Family? {
 
   if row == last { return :stripes }
   if row == before_last { return family_of_most(rows, day) else :checks }
-  if [-2, -1, 1, 2].any(shift => is_shifted(row, before_last, shift)) { return :bars }
   family_of_most(rows, day)
 }
 
