@@ -110,6 +110,26 @@ test "no tab saves once the person has turned to another, by mouse, finger or ke
   expect saved_tank(first).newest().diary.age == 152 and first.is_visible("Grow")
 }
 
+test "opening a second window pauses the snail, and so does switching back to it" {
+  set_time_limit(120s)
+  first = open_tab("/")
+  first.type("Pace", "Slow")
+  first.click("Grow")
+  wait(1200ms)
+  second = open_tab("/")
+  wait(1s)
+  expect first.is_visible("Grow")
+  for tab in [first, second] { expect text_of(tab, "#age") == "Day 152 of 360" }
+
+  second.hide()
+  first.click("Grow")
+  wait(1200ms)
+  second.show()
+  wait(1s)
+  expect first.is_visible("Grow")
+  for tab in [first, second] { expect text_of(tab, "#age") == "Day 154 of 360" }
+}
+
 test "choosing another snail pauses the one that was growing" {
   tab = open_tab("/")
   tab.click("Grow")
