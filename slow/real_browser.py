@@ -4,8 +4,6 @@
 Run it from the project's top, with Chromium on the PATH. It builds the site first.
 """
 import itertools
-import json
-import os
 import random
 import re
 import shutil
@@ -16,7 +14,7 @@ import time
 import unittest
 
 sys.path.insert(0, "test")
-from chromium import HELD_DATABASE, Browser, Window, serve
+from chromium import HELD_DATABASE, Browser, Window, block_storage, serve
 
 
 class LostWork(unittest.TestCase):
@@ -204,12 +202,6 @@ class LostWork(unittest.TestCase):
             window.click("Chill")
             self.assertEqual(window.texts("#age"), ["Day 152 of 360"])
             self.assertIn("save", "".join(window.texts("[role=alert]")))
-
-
-def block_storage(profile):
-    os.mkdir(f"{profile}/Default")
-    with open(f"{profile}/Default/Preferences", "w") as file:
-        json.dump({"profile": {"default_content_setting_values": {"cookies": 2}}}, file)
 
 
 def at_first_sight(label, presses):

@@ -44,6 +44,12 @@ def serve(site):
             server.shutdown()
 
 
+def block_storage(profile):
+    os.mkdir(f"{profile}/Default")
+    with open(f"{profile}/Default/Preferences", "w") as file:
+        json.dump({"profile": {"default_content_setting_values": {"cookies": 2}}}, file)
+
+
 class Browser:
     """A Chromium, driven through its DevTools pipe, which is killed when its `with` ends."""
 
