@@ -163,6 +163,6 @@ class Window:
         return [int(re.search(r"\d+", text)[0]) for text in self.run("shown")]
 
     def set_pace(self, pace):
-        self.run(f"""const field = document.querySelector('[aria-label=Pace]')
-            field.value = '{pace}'
-            field.dispatchEvent(new Event('change', {{ bubbles: true }}))""")
+        self.run(f"""var pace = document.querySelector('[aria-label=Pace]')
+            pace.value = '{pace}'
+            pace.dispatchEvent(new Event('change', {{ bubbles: true }}))""")

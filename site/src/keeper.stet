@@ -41,10 +41,27 @@ var started_id: Int? = none
 pub live is_growing = @started_id == @snail.id and not @snail.is_grown()
 pub live is_waiting_to_start = @snail.diary.age == 0 and not @is_growing
 
-// A growing snail is saved every day, which could keep another tab waiting to save.
+// A day can't be taken back, and saving one could keep another tab waiting to save.
 // So each tab says when the person turns to it, and the others pause.
-var tab_id = page.uuid()
 live tab_in_use = storage.slot("tab_in_use", "", shows_notice: false, on.outside_change: pause())
+
+task announce_arrivals {
+  pause_other_tabs()
+  loop {
+    await Window.wait_for(["focus", "visibilitychange"])
+    if Window.is_visible() { pause_other_tabs() }
+  }
+}
+
+// Without storage the tabs can't hear each other, so any turning away might be to another of them.
+task pause_when_left {
+  run while @tab_in_use.has_failed
+
+  loop {
+    await Window.wait_for(["blur"])
+    pause()
+  }
+}
 
 pub var pace = Pace.steady
 
@@ -70,11 +87,15 @@ pub fn choose(id: Size) {
   @chosen_id = id
 }
 
-pub fn grow() { @started_id = @snail.id }
+pub fn grow() {
+  pause_other_tabs()
+  @started_id = @snail.id
+}
 
 pub fn pause() { @started_id = none }
 
-pub fn pause_other_tabs() { @tab_in_use.set(@tab_id) }
+// The others only hear of a value that's new.
+pub fn pause_other_tabs() { @tab_in_use.set(page.uuid()) }
 
 pub action finish() {
   overlap if running
