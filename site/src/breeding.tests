@@ -108,3 +108,18 @@ test "each parent is shown with its own table" {
     }
   }
 }
+
+test "a pair's eggs are still there after breeding from their child, and so is its twin" {
+  set_time_limit(120s)
+  tab = open_tab("/")
+  tab.click("Breed")
+  first_eggs = text_of(tab, ".egg > div")
+  for step in ["Hatch: egg 1", "Finish", "Breed from Winkle", "Lay new eggs"] { tab.click(step) }
+  newer_eggs = text_of(tab, ".egg > div")
+  choose(tab, "mother", "Tamsin")
+  expect text_of(tab, ".egg > div") == first_eggs and first_eggs != newer_eggs
+  for step in ["Hatch a twin: egg 1", "Breed"] { tab.click(step) }
+  expect saved_tank(tab).snails[7].egg == saved_tank(tab).snails[6].egg
+  choose(tab, "mother", "Winkle")
+  expect text_of(tab, ".egg > div") == newer_eggs
+}
