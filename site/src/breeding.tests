@@ -123,3 +123,55 @@ test "a pair's eggs are still there after breeding from their child, and so is i
   choose(tab, "mother", "Winkle")
   expect text_of(tab, ".egg > div") == newer_eggs
 }
+
+type Move = mother(Adult) | father(Adult) | lay | look_away
+type Adult = tamsin | barnaby | damson
+
+table name_of(adult: Adult) -> Str {
+  :tamsin  => "Tamsin"
+  :barnaby => "Barnaby"
+  :damson  => "Damson"
+}
+
+test "each pair has its own eggs, which only Lay new eggs replaces" (moves: [Move; 8]) {
+  set_time_limit(120s)
+  tab = open_tab("/")
+  tab.click("Breed")
+  var seen = Map<Text, Text>()
+  seen[text_of(tab, ".parent h3")] = text_of(tab, ".egg")
+  for move in moves {
+    match move {
+      :mother(adult) => choose(tab, "mother", name_of(adult))
+      :father(adult) => choose(tab, "father", name_of(adult))
+      :lay => tab.click("Lay new eggs")
+      :look_away => for step in ["Catalog", "Breed"] { tab.click(step) }
+    }
+
+    (pair, eggs) = (text_of(tab, ".parent h3"), text_of(tab, ".egg"))
+    if seen.has(pair) and move != :lay {
+      expect seen[pair] == eggs
+    } else {
+      expect seen.all((_, earlier) => earlier != eggs)
+    }
+
+    seen[pair] = eggs
+  }
+}
+
+test "a pair that stands in for a released parent has its own eggs, then and later" {
+  set_time_limit(120s)
+  tab = open_tab("/")
+  for step in ["Breed", "Lay new eggs"] { tab.click(step) }
+  eggs = text_of(tab, ".egg > div")
+  for step in [
+    "Hatch: egg 1", "Finish", "Breed from Winkle", "Tank", "Release", "Let it go", "Breed",
+  ] {
+    tab.click(step)
+  }
+
+  expect text_of(tab, ".egg > div") == eggs
+  tab.click("Lay new eggs")
+  newer_eggs = text_of(tab, ".egg > div")
+  for name in ["Moss", "Tamsin"] { choose(tab, "mother", name) }
+  expect text_of(tab, ".egg > div") == newer_eggs and newer_eggs != eggs
+}
