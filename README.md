@@ -16,10 +16,10 @@ Breed sea snails that print their shells one row a day. It's a web page that dra
 - **The forecast** is the shaded part of the unrolled shell, below the lip, and shows the rest of the rows as the plan would print them. The page gives the family and repeat that the shell would have, and a switch shows its finished spiral. The catalog, the count of care, wallpaper and breeding go only by what's printed.
 - **Marks** stand beside each feast, fast and chill, printed or planned. If a feast or a fast leaves its row just as grazing would, its mark is gray and struck through, and says that it changed nothing. It still counts as care. Marks that are under three days apart overlap, so point at a cell to read that day's care.
 - **On a phone,** the unrolled shell and its controls come first, and the spiral is below them. The shell stays in sight while you scroll through the controls, if the window is at least 620 pixels high.
-- **Breed.** Pick two grown snails, look over their six eggs, and hatch one. It waits at day 0 until you press Grow, Finish or a care button, and the pace stays as you last set it. Its plan is all grazing, even if it's a twin. Hatch its twin too, to see what different care does to the same table.
+- **Breed.** Pick two grown snails, look over their six eggs, and hatch one. It waits at day 0 until you press Grow, Finish or a care button, and the pace stays as you last set it. Its plan is all grazing, even if it's a twin. Hatch its twin too, to see what different care does to the same table. While the window is open, a mother and father keep their eggs until you press Lay new eggs for them. The same two the other way round are another pair.
 - **Catalog.** Finished shells are listed with their family and any repeat. There are seven families to find. Open a shell to unroll it as wallpaper, and download that as a PNG.
 
-Your snails and their plans are saved in the browser, and outlast a crash. Eggs aren't saved: a reload forgets them, and a twin can't be hatched after that, or after a new pair or new eggs. You can release any snail that you've bred, but the six wild ones stay.
+Your snails and their plans are saved in the browser, and outlast a crash. Eggs aren't saved, and each window has its own. A reload forgets them, as the Breed screen says, and a twin can't be hatched after that, or after new eggs for its parents. You can release any snail that you've bred, but the six wild ones stay.
 
 **Days pass only for the snail on show, and only in one window.** Opening another window of this page, or switching to one, pauses it without a click or a key. Turning to anything else doesn't, unless the browser's storage is blocked, since then one window can't tell what another is. A browser doesn't tell a page that's already in sight when only its address bar gets the focus, so that pauses nothing.
 
@@ -79,7 +79,7 @@ The proofs are in site/src/rules and site/src/paint. They cover what each action
 - **What's shown:** that the pictures and lists are those of the right snail, which rows are shaded, the words that explain a cell or a mark, where the view scrolls, the phone's layout and the PNG. That another window doesn't displace the snail on show.
 - **Saving:** writing and reading the tank, a crash, and two windows at once. It's proved that each changed tank gets counts that it has never had before, and those name its lock. The compiler checks that actions save only through `saving.change_with`. That each one starts from the last save, and not from an older copy, is only tested, so a new action needs adding to sharing.tests and test/crash.py. The wait after a crash rests on the order in which Stet reads the browser's databases, which that script checks too.
 - **Families,** including that the forecast and the catalog name the same one. They're tested on well-known tables, on drawn stripes, bands and checks with flaws, and on drawn lips that slip or wobble at every pace.
-- **Breeding:** the odds of inheritance, that looks come from both parents, and that no two snails share a name.
+- **Breeding:** that each pair keeps its eggs, the odds of inheritance, that looks come from both parents, and that no two snails share a name.
 - **The spiral.** Every form shows its newest rows without being turned, but only the part of them that faces you, so a hatchling whose few speckles are all on the far side can look blank. The spiral rounds off the corners of cells and hides some under later turns, so the unrolled shell is the exact picture.
 
 **Checked as a saved tank is read.** The check is proved to pass every tank that the page can make. A tank is refused, with a warning, if:

@@ -1,3 +1,4 @@
+import random
 import test_tabs { BrowserTab, css, open_tab, wait }
 import ./helpers { drawn_row, grazed, saved_tank, text_of }
 import ./rules/looks { Pigment }
@@ -113,6 +114,7 @@ test "a pair's eggs are still there after breeding from their child, and so is i
   set_time_limit(120s)
   tab = open_tab("/")
   tab.click("Breed")
+  expect tab.has_text(css("#keeping"), "A reload, or closing this window, forgets them.")
   first_eggs = text_of(tab, ".egg > div")
   for step in ["Hatch: egg 1", "Finish", "Breed from Winkle", "Lay new eggs"] { tab.click(step) }
   newer_eggs = text_of(tab, ".egg > div")
@@ -124,25 +126,18 @@ test "a pair's eggs are still there after breeding from their child, and so is i
   expect text_of(tab, ".egg > div") == newer_eggs
 }
 
-type Move = mother(Adult) | father(Adult) | lay | look_away
-type Adult = tamsin | barnaby | damson
+type Move = mother | father | lay | look_away
 
-table name_of(adult: Adult) -> Str {
-  :tamsin  => "Tamsin"
-  :barnaby => "Barnaby"
-  :damson  => "Damson"
-}
-
-test "each pair has its own eggs, which only Lay new eggs replaces" (moves: [Move; 8]) {
+test "each pair has its own eggs, which only Lay new eggs replaces" {
   set_time_limit(120s)
   tab = open_tab("/")
   tab.click("Breed")
-  var seen = Map<Text, Text>()
+  var rng = random.new(each(0..3)), seen = Map<Text, Text>()
   seen[text_of(tab, ".parent h3")] = text_of(tab, ".egg")
-  for move in moves {
+  for _ in 0..40 {
+    move = Move.all[rng.below(Move.all.size)]
     match move {
-      :mother(adult) => choose(tab, "mother", name_of(adult))
-      :father(adult) => choose(tab, "father", name_of(adult))
+      :mother | :father => choose(tab, move.name, ["Tamsin", "Barnaby", "Damson"][rng.below(3)])
       :lay => tab.click("Lay new eggs")
       :look_away => for step in ["Catalog", "Breed"] { tab.click(step) }
     }

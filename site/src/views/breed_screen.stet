@@ -30,6 +30,9 @@ pub view BreedScreen() {
     <hgroup>
       <h2>"Their eggs"</h2>
       <p>"Each shows how its shell would begin if it only grazed."</p>
+      <p id="keeping">
+        "A pair keeps its eggs until you lay new ones. A reload, or closing this window, forgets them."
+      </p>
     </hgroup>
     <OriginKey egg={nursery.clutch[0]}/>
     <button class="primary" on.click={nursery.lay_again()}>
