@@ -1,4 +1,4 @@
-import test_tabs { css, open_tab, wait }
+import test_tabs { BrowserTab, css, open_tab, wait }
 import ./helpers { add_routine, plan_day, planned_marks, saved_tank, text_of }
 
 with test_tabs
@@ -116,4 +116,24 @@ test "a care button replaces the plan for the next day alone" {
   expect planned_marks(tab) == ["Feast planned for day 152"]
   expect text_of(tab, "#outlook")
     == "Forecast: it would be Triangles, repeating every 56 rows, days 215 to 360."
+}
+
+fn point_at_day(tab: BrowserTab, day: Int) {
+  tab.point_at(css(".sheet"), 100.0, 4.0 * F64(day) + 2.0)
+}
+
+test "selecting the Day field's text, and letting go over the shell, keeps the day" {
+  tab = open_tab("/")
+  tab.type("Day", "200")
+  tab.point_at("Day", 40.0, 10.0)
+  tab.pointer_down()
+  point_at_day(tab, 142)
+  tab.pointer_up()
+  expect tab.value("Day") == "200"
+  tab.click("Plan fast")
+  expect planned_marks(tab) == ["Fast planned for day 200"]
+
+  tab.finger_down(css(".sheet"), 100.0, 4.0 * 160.0 + 2.0)
+  tab.finger_up()
+  expect tab.value("Day") == "160"
 }
