@@ -137,3 +137,29 @@ test "selecting the Day field's text, and letting go over the shell, keeps the d
   tab.finger_up()
   expect tab.value("Day") == "160"
 }
+
+test "a press chooses a day and pauses the snail only if it begins and ends on the shell" {
+  set_time_limit(120s)
+  tab = open_tab("/")
+  tab.type("Day", "200")
+  tab.type("Pace", "Slow")
+  tab.click("Grow")
+  press_on = each("#day", "#reason", "#age", ".turntable", ".cares .care-fast", ".scroller")
+
+  // A press that only begins on the shell mustn't count towards the next one.
+  point_at_day(tab, 160)
+  tab.pointer_down()
+  tab.point_at(css("#outlook"), 5.0, 5.0)
+  tab.pointer_up()
+
+  tab.point_at(css(press_on), 8.0, 8.0)
+  tab.pointer_down()
+  point_at_day(tab, 160)
+  tab.pointer_up()
+  expect tab.value("Day") == "200" and tab.is_visible("Pause")
+
+  tab.pointer_down()
+  point_at_day(tab, 165)
+  tab.pointer_up()
+  expect tab.value("Day") == "165" and tab.is_visible("Grow")
+}
