@@ -10,7 +10,7 @@ Breed sea snails that print their shells one row a day. It's a web page that dra
 ## How to use it
 
 - **Tank.** Press Grow, and interrupt with a feast, a fast or a chill. Each takes a day, and a day can't be taken back. Point at a cell of the unrolled shell, or reach it with the arrow keys, to see why it's on or off and what care that day had. Drag the spiral, or use the arrow keys, to turn it.
-- **Plan.** Each growing snail has its own plan, which gives one kind of care to every unprinted day, and starts as all grazing. Choose a day on the unrolled shell, by pointer, touch or the arrow keys, or type its number, and then plan its care. The − and + buttons step to the exact day. The view goes back to the lip for each new row, and holds still while you plan, so press Show to see a day that's out of sight. Planning pauses the snail and prints nothing, as does choosing an unprinted day, and a printed day can't be planned. Clear plan asks first. Grow follows the plan, and Finish follows it to day 360 at once. A care button replaces the plan for the next day alone.
+- **Plan.** Each growing snail has its own plan, which gives one kind of care to every unprinted day, and starts as all grazing. Choose a day on the unrolled shell, by pointer, touch or the arrow keys, or type its number, and then plan its care. A press that began anywhere but on the shell chooses nothing when it ends there. The − and + buttons step to the exact day. The view goes back to the lip for each new row, and holds still while you plan, so press Show to see a day that's out of sight. Planning pauses the snail and prints nothing, as does choosing an unprinted day, and a printed day can't be planned. Clear plan asks first. Grow follows the plan, and Finish follows it to day 360 at once. A care button replaces the plan for the next day alone.
 - **Routines** fill the plan with one care, on a first day and each interval after it, up to and including a last day. They replace what was planned for those days, skip printed ones, and say how many they planned. Days and intervals are whole numbers from 1 to 360. Anything else, or a first day after the last, is refused in words.
 - **Undo** takes back your last change to the plan of the snail on show, without asking, pauses it, and says how many days it gave different care. Planning a day, a routine and Clear plan are each one change, unless they left every day's care as it was. Each press goes one change further back, and there's no redo. Each window keeps its own list for each growing snail, until it's reloaded or closed. Undo touches only the days that the change altered. Of those, it leaves any that have since been printed, or that another window has left with other care, and says so. If that's all of them, the press changes 0 days, and the next goes further back. A day that another window has set back to the care that you gave it counts as yours.
 - **The forecast** is the shaded part of the unrolled shell, below the lip, and shows the rest of the rows as the plan would print them. The page gives the family and repeat that the shell would have, and a switch shows its finished spiral. The catalog, the count of care, wallpaper and breeding go only by what's printed.

@@ -158,8 +158,8 @@ test "a press chooses a day and pauses the snail only if it begins and ends on t
   tab.pointer_up()
   expect tab.value("Day") == "200" and tab.is_visible("Pause")
 
-  tab.pointer_down()
   point_at_day(tab, 165)
+  tab.pointer_down()
   tab.pointer_up()
   expect tab.value("Day") == "165" and tab.is_visible("Grow")
 }

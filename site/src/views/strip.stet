@@ -21,6 +21,7 @@ const rows_above_lip = 61.0
 
 pub view Strip(edit probe: Place?) {
   var frame: HTMLElement? = none
+  var did_press_sheet = false
 
   live outlook = catalog.forecast_for(keeper.whole_shell.rows)
 
@@ -42,6 +43,15 @@ pub view Strip(edit probe: Place?) {
       (height, _, lip) = measure(scroller) else return
       if height < lip <= old_height { show_lip(scroller) }
     }
+  }
+
+  // The sheet also hears the end of a press that began elsewhere. With an on.pointerdown of its own
+  // it would hold on to the pointer, and hear those that end elsewhere too.
+  fn watch_presses(sheet: HTMLElement) {
+    document.on_pointerdown(
+      press => @did_press_sheet = sheet.contains(press.target?.as<Node>()),
+      capture: true,
+    )
   }
 
   fn pick(place: Place) {
@@ -67,8 +77,9 @@ pub view Strip(edit probe: Place?) {
     >
       <div
         class="sheet"
+        on.mount={watch_presses(element)}
         on.pointermove={@probe = place_under(event)}
-        on.pointerup={if event.button == 0 { pick(place_under(event)) }}
+        on.pointerup={if @did_press_sheet and event.button == 0 { pick(place_under(event)) }}
       >
         <Picture
           id="strip"
