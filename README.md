@@ -5,7 +5,7 @@ Breed sea snails that print their shells one row a day. It's a web page that dra
     stet run --watch        # serves it, with Node 22.15 or later
     stet test --scripts     # runs the tests, some of them in Chromium, with Python 3.11 or later
     stet prove              # proves the claims
-    slow/real_browser.py    # tries two windows and a crash, in real time, which takes ten minutes
+    slow/real_browser.py    # tries two windows and a crash, in real time, which takes a quarter of an hour
 
 ## How to use it
 
@@ -69,12 +69,12 @@ The proofs are in site/src/rules and site/src/paint. They cover what each action
 - **Actions.** Care gives just the next day to just that snail, and leaves its later days as they were planned. Growing gives it just the planned days. Hatching adds one snail, with an id that no other has had, and a plan that's all grazing. A release takes only that snail, and never a wild one. No action alters a snail's egg or a row that it has printed, and any that's added to the tank has to prove the same.
 - **The catalog.** A listing gives a period and days on which that snail's rows really repeat, and no other repeat beats it in rule 3's order. It says "No repeat found" just when there's none.
 - **Flat pictures.** A repeat's motif, tiled, gives the rows that were printed on the repeat's days. Each pixel of an unrolled shell or a wallpaper has the color of its own cell, however the wallpaper is sized, slid or mirrored.
-- **Refusals.** The tank accepts any change of plan, or Undo, for a snail that's still there. It has room for 2^56 of those, and as many snails. The page can still refuse any action while another window is saving.
+- **Refusals.** The tank accepts any change of plan, or Undo, for a snail that's still there. It has room for 2^56 of those, and as many snails. The page can still refuse any action while another window is saving, or the saved tank is loading.
 - **Panics.** There's none in choosing a pair, laying eggs, care, growing, hatching, a release, planning or Undo. The other proofs don't rule one out.
 
 **Only tested:**
 
-- **The controls:** that each button acts on the right snail, day and care, and that typed text is read as the right number. That only Grow sets days passing, that a hatchling waits, and that planning, Undo and another window pause the snail. The focus's moves between windows are acted out, since the tests' browser has no screen. That Clear plan and Release ask first.
+- **The controls:** that each button acts on the right snail, day and care, that only a press that began on the shell chooses a day there, and that typed text is read as the right number. That only Grow sets days passing, that a hatchling waits, and that planning, Undo and another window pause the snail. The focus's moves between windows are acted out, since the tests' browser has no screen. That Clear plan and Release ask first.
 - **The Undo button:** that the page records each change and undoes the right one, when the button is disabled, and what it says.
 - **What's shown:** that the pictures and lists are those of the right snail, which rows are shaded, the words that explain a cell or a mark, where the view scrolls, the phone's layout and the PNG. That another window doesn't displace the snail on show.
 - **Saving:** writing and reading the tank, a crash, and two windows at once. It's proved that each changed tank gets counts that it has never had before, and those name its lock. The compiler checks that actions save only through `saving.change_with`. That each one starts from the last save, and not from an older copy, is only tested, so a new action needs adding to sharing.tests and test/crash.py. The wait after a crash rests on the order in which Stet reads the browser's databases, which that script checks too.

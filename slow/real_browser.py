@@ -58,6 +58,21 @@ class LostWork(unittest.TestCase):
             window.reload()
             self.assertEqual(window.texts(".shelf button"), shelf)
 
+    def test_opening_a_window_pauses_the_snail_and_takes_no_day_back(self):
+        for run, slowdowns in enumerate(itertools.product([1, 6], [1, 6], [1, 2])):
+            with self.subTest(slowdowns), Browser(f"{self.profile}/{run}") as browser:
+                first = Window(browser, self.address, slowdown=slowdowns[0])
+                first.set_pace("brisk")
+                first.record("#age")
+                first.click("Grow", pause=0.5 + random.random() / 25)
+                second = Window(browser, self.address, slowdown=slowdowns[1], pause=1)
+                days = first.recorded_numbers()
+                time.sleep(2)
+                self.assertEqual(first.recorded_numbers(), sorted(days))
+                self.assertEqual(second.texts("#age"), [f"Day {days[-1]} of 360"])
+                first.click("Grow", pause=2)
+                self.assertGreater(first.recorded_numbers()[-1], days[-1])
+
     def test_two_windows_that_save_at_the_same_moment_lose_nothing(self):
         with Browser(self.profile) as browser:
             first, second = Window(browser, self.address), Window(browser, self.address)
@@ -166,10 +181,9 @@ class LostWork(unittest.TestCase):
             ("Finish", "Day 360", ["1 feast", "2 fasts", "1 chill"], 0),
             ("Plan fast", "Day 151", ["1 feast", "2 fasts", "1 chill"], 1),
         ]
-        for (label, day, tally, plans), slowdown, is_scripted in itertools.product(
-            presses, [1, 6], [False, True]
-        ):
-            with self.subTest(label, slowdown=slowdown, is_scripted=is_scripted), reopen() as browser:
+        for press, slowdown, is_scripted in itertools.product(presses, [1, 6], [False, True]):
+            label, day, tally, plans = press
+            with self.subTest((label, slowdown, is_scripted)), reopen() as browser:
                 script = at_first_sight(label, is_scripted)
                 window = Window(browser, self.address, script, slowdown, pause=0)
                 if not is_scripted:

@@ -40,7 +40,7 @@ OLDER = {"Nerita": "Day 0", "Winkle": "Day 0", "Pip": "Day 150", "marks": []}
 CHILL, FAST = "Chill on day 1", "Fast planned for day 200"
 LAST_SAVED = {"Olive": "Day 0", "Nerita": "Day 1", "Pip": "Grown", "marks": [CHILL, FAST]}
 
-REFUSAL = "Your saved snails haven't loaded yet, so that wasn't done. Try again, or reload the page."
+REFUSAL = "Your saved snails haven't loaded yet, so that wasn't done."
 
 
 def press(window, label):
