@@ -5,7 +5,7 @@ Breed sea snails that print their shells one row a day. It's a web page that dra
     stet run --watch        # serves it, with Node 22.15 or later
     stet test --scripts     # runs the tests, some of them in Chromium, with Python 3.11 or later
     stet prove              # proves the claims
-    slow/real_browser.py    # tries two windows and a crash, in real time, which takes a quarter of an hour
+    slow/real_browser.py    # tries two windows and a crash, in real time, which takes ten minutes
 
 ## How to use it
 

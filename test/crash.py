@@ -51,8 +51,9 @@ def press(window, label):
 def tank_in(window):
     tank = window.run("""Object.fromEntries([...document.querySelectorAll('.tank .shelf button')]
         .slice(0, -5).map(it => [it.ariaLabel, it.querySelector('small + small').textContent]))""")
-    tank["marks"] = window.run("""document.querySelector('.stage h2')?.textContent == 'Nerita'
-        ? [...document.querySelectorAll('.mark')].map(it => it.title.split(',')[0]) : []""")
+    # Whether a day's care changed anything depends on the egg, so each title is cut after its day.
+    tank["marks"] = window.run(r"""document.querySelector('.stage h2')?.textContent == 'Nerita'
+        ? [...document.querySelectorAll('.mark')].map(it => it.title.match(/\D*\d+/)[0]) : []""")
     return tank
 
 
