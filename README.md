@@ -21,7 +21,7 @@ Breed sea snails that print their shells one row a day. It's a web page that dra
 
 Your snails and their plans are saved in the browser, and outlast a crash. Eggs aren't saved, and each window has its own. A reload forgets them, as the Breed screen says, and a twin can't be hatched after that, or after new eggs for its parents. You can release any snail that you've bred, but the six wild ones stay.
 
-**Days pass only for the snail on show, and only in one window.** Opening another window of this page, or switching to one, pauses it without a click or a key. Turning to anything else doesn't, unless the browser's storage is blocked, since then one window can't tell what another is. A browser doesn't tell a page that's already in sight when only its address bar gets the focus, so that pauses nothing.
+**Days pass only for the snail on show, and only in one window.** Opening another window of this page, or switching to one, pauses it without a click or a key. Turning to anything else doesn't, unless the browser's storage is blocked, since the windows then can't hear each other, so leaving one pauses it. A browser doesn't tell a page that's already in sight when only its address bar gets the focus, so that pauses nothing.
 
 **Only one window can save over any one tank.** A window that hasn't yet heard of another's save waits for it, and then acts on that tank. After three seconds it gives up, changes nothing and says so. So a day that a window has shown is never taken back, and nor is a hatching or a release, and a change to a plan is never lost to an older save.
 
@@ -74,7 +74,7 @@ The proofs are in site/src/rules and site/src/paint. They cover what each action
 
 **Only tested:**
 
-- **The controls:** that each button acts on the right snail, day and care, that only a press that began on the shell chooses a day there, and that typed text is read as the right number. That only Grow sets days passing, that a hatchling waits, and that planning, Undo and another window pause the snail. The focus's moves between windows are acted out, since the tests' browser has no screen. That Clear plan and Release ask first.
+- **The controls:** that each button acts on the right snail, day and care, that only a press that began on the shell chooses a day there, and that typed text is read as the right number. That only Grow sets days passing, that a hatchling waits, and that planning, Undo and another window pause the snail. That Clear plan and Release ask first. Moving the focus between windows is only acted out, since the tests' browser has no screen.
 - **The Undo button:** that the page records each change and undoes the right one, when the button is disabled, and what it says.
 - **What's shown:** that the pictures and lists are those of the right snail, which rows are shaded, the words that explain a cell or a mark, where the view scrolls, the phone's layout and the PNG. That another window doesn't displace the snail on show.
 - **Saving:** writing and reading the tank, a crash, and two windows at once. It's proved that each changed tank gets counts that it has never had before, and those name its lock. The compiler checks that actions save only through `saving.change_with`. That each one starts from the last save, and not from an older copy, is only tested, so a new action needs adding to sharing.tests and test/crash.py. The wait after a crash rests on the order in which Stet reads the browser's databases, which that script checks too.
