@@ -1,5 +1,5 @@
 import json
-import test_tabs { css, open_tab }
+import test_tabs { css, open_tab, wait }
 import ./helpers { add_routine, drawn_row, text_of }
 import ./rules/diary { Diary }
 import ./rules/genome { Genome }
@@ -68,4 +68,13 @@ test "upright columns that wobble aren't Slanting bars" {
   tab.click("Finish")
   expect text_of(tab, "#verdict") == "Repeats every 4 rows, days 154 to 360"
   expect text_of(tab, "#family") != "Slanting bars"
+}
+
+test "the catalog sorts by table, and a search keeps that order" {
+  tab = open_tab("/")
+  for step in ["Catalog", "Table"] { tab.click(step) }
+  expect text_of(tab, "tbody .snail") == "Tamsin | Moss | Damson | Barnaby | Coralie"
+  tab.type("Search", "triangles")
+  wait(1s)
+  expect text_of(tab, "tbody .snail") == "Tamsin | Damson"
 }

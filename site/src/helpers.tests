@@ -63,3 +63,10 @@ pub fn planned_marks(tab: BrowserTab) -> List<Text> {
       else panic("a mark has a title"),
   )
 }
+
+// Cells count from 1, as the page counts them.
+pub fn click_cell(tab: BrowserTab, day: Int, cell: Int) {
+  tab.point_at(css(".sheet"), F64(4 * cell - 2), F64(4 * day + 2))
+  tab.pointer_down()
+  tab.pointer_up()
+}

@@ -1,5 +1,5 @@
 import test_tabs { BrowserTab, css, open_tab, wait }
-import ./helpers { add_routine, plan_day, planned_marks, saved_tank, text_of }
+import ./helpers { add_routine, click_cell, plan_day, planned_marks, saved_tank, text_of }
 
 with test_tabs
 
@@ -162,4 +162,24 @@ test "a press chooses a day and pauses the snail only if it begins and ends on t
   tab.pointer_down()
   tab.pointer_up()
   expect tab.value("Day") == "165" and tab.is_visible("Grow")
+}
+
+test "only a left click on an unprinted day pauses the snail" {
+  set_time_limit(120s)
+  tab = open_tab("/")
+  tab.type("Pace", "Slow")
+  tab.click("Grow")
+  click_cell(tab, 140, 25)
+  wait(600ms)
+  expect text_of(tab, "#age, #report") == "Day 151 of 360 | Day 140 is printed."
+
+  point_at_day(tab, 170)
+  tab.right_click(css(".sheet"))
+  wait(500ms)
+  expect tab.value("Day") == "140" and text_of(tab, "#age") == "Day 152 of 360"
+
+  click_cell(tab, 170, 25)
+  wait(1s)
+  expect text_of(tab, "#age, #report") == "Day 152 of 360 | Grazing planned for day 170."
+  expect tab.is_visible("Grow")
 }

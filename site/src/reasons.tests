@@ -1,5 +1,5 @@
 import test_tabs { BrowserTab, css, open_tab }
-import ./helpers { text_of }
+import ./helpers { click_cell, text_of }
 
 with test_tabs
 
@@ -60,4 +60,26 @@ test "the keys stop at the last day" {
   tab.press_in(css(".scroller"), "up")
   tab.press("down")
   expect tab.has_text(css("#reason"), "Day 360, cell 37:")
+}
+
+test "the keys go round the lip, from its first cell to its last and back" {
+  tab = open_tab("/")
+  click_cell(tab, 140, 1)
+  tab.press_in(css(".scroller"), "left")
+  expect text_of(tab, "#reason") == "Day 140, cell 72: off-off-off gives off, from a wild mother."
+  tab.press("right")
+  expect text_of(tab, "#reason").starts_with("Day 140, cell 1:")
+}
+
+test "the keys go on from a typed day, and stop at day 0" {
+  tab = open_tab("/")
+  click_cell(tab, 140, 1)
+  tab.type("Day", "1")
+  for _ in 0..2 {
+    tab.press_in(css(".scroller"), "up")
+    expect text_of(tab, "#reason") == "Day 0, cell 1 was off when the snail hatched."
+  }
+
+  tab.press("down")
+  expect tab.value("Day") == "1" and text_of(tab, "#reason").starts_with("Day 1, cell 1:")
 }

@@ -119,3 +119,20 @@ test "Undo pauses the snail, and doesn't move the view" {
   expect text_of(tab, "#age") == "Day 150 of 360" and tab.is_visible("Grow")
   expect planned_marks(tab).is_empty() and tab.bounding_box(css("#strip")) == strip
 }
+
+test "a routine of grazing thins out the fasts, and a reload keeps its Undo but forgets the list" {
+  set_time_limit(120s)
+  tab = open_tab("/")
+  add_routine(tab, "Fast", 12, 12, 360)
+  add_routine(tab, "Graze", 24, 24, 360)
+  expect text_of(tab, "#report") == "The routine planned 9 days."
+  expect planned_marks(tab) == List.filled_by(9, at => "Fast planned for day {156 + 24 * at}")
+  expect text_of(tab, "#outlook") == no_repeat
+
+  expect undo(tab) == "Undo changed 9 days." and tab.is_enabled("Undo")
+  tab.reload()
+  expect tab.count(css(".planned.care-fast")) == 18 and tab.is_disabled("Undo")
+  for step in ["Clear plan", "Clear it"] { tab.click(step) }
+  expect text_of(tab, "#report") == "Every unprinted day is now grazing."
+  expect planned_marks(tab).is_empty()
+}

@@ -12,9 +12,9 @@ fn unroll(name: Str) -> BrowserTab {
   tab
 }
 
-// Seven cells of one row of the wallpaper, which is 160 cells wide.
-fn drawn(tab: BrowserTab, row: Int, from: Int, pigment: Pigment) -> Text {
-  size = tab.bounding_box(css("#wallpaper")).width / 160.0
+// Seven cells of one row of the wallpaper, which is 1920 pixels wide.
+fn drawn(tab: BrowserTab, row: Int, from: Int, pigment: Pigment, cell_size: Int = 12) -> Text {
+  size = tab.bounding_box(css("#wallpaper")).width / F64(1920 / cell_size)
   var cells = ""
   for cell in from..from + 7 {
     is_on =
@@ -59,4 +59,18 @@ test "the download is a PNG of the chosen size" {
   expect file.body.be32(16) == 1080 and file.body.be32(20) == 2340
   tab.press("escape")
   expect not tab.is_visible("Download")
+}
+
+test "left as it opens, the wallpaper is 1920 by 1080, with cells of 6 pixels and day 0 on top" {
+  tab = open_tab("/")
+  for step in ["Tamsin", "Unroll as wallpaper", "Download"] { tab.click(step) }
+  wait(1s)
+  [file] = tab.downloads() else panic("there should be one download")
+  expect file.body.be32(16) == 1920 and file.body.be32(20) == 1080
+
+  // The download is this very canvas. Its first tile and its fourth begin as Tamsin's shell does.
+  for from in [33, 33 + 3 * 72] {
+    expect [0, 1, 2, 3].map(row => drawn(tab, row, from, :chestnut, cell_size: 6))
+      == ["...#...", "..###..", ".##..#.", "##.####"]
+  }
 }
