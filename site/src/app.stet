@@ -4,7 +4,7 @@ import widgets/tabs
 import widgets/toasts
 import widgets/tooltips
 import ./keeper
-import ./recovery
+import ./locks
 import ./rules/tank { Tank }
 import ./saving
 import ./screens { Screen }
@@ -19,11 +19,12 @@ const config = site.Config { base: "./", wasm: ["site/src/paint/portrait"] }
 claim never uses Tank.release except [tank_screen.offer_release]
 
 // Nothing saves a tank except by way of saving.change_with, which starts from the last one saved.
-// The recovery is named because the browser's locks count as storage.
+// The two functions of locks.stet are named because the browser's locks count as storage.
 claim never uses Storage.set except [
   saving.change_with,
   keeper.pause_other_tabs,
-  recovery.wait_for_recovery,
+  locks.share,
+  locks.is_held,
 ]
 
 // Only the Grow button sets time going, so a hatchling waits for it.
