@@ -1,5 +1,5 @@
 #!/usr/bin/env python3
-"""Tries each way of turning to another window of the page while a snail is growing."""
+"""Tries each way of turning to another window, and the names that windows have to agree on."""
 import os
 import tempfile
 import time
@@ -85,6 +85,17 @@ class TurningAway(unittest.TestCase):
             self.grow(window)
             send(window, "blur")
             self.expect_paused(window)
+
+    def test_the_signal_and_the_locks_have_the_names_that_earlier_releases_use(self):
+        with Browser(self.profile) as browser:
+            window = self.open(browser)
+            self.grow(window)
+            self.assertIn("tab_in_use", window.run("Object.keys(localStorage)"))
+
+            # Six snails have hatched, none has gone, they've had 1950 days, and no plan has changed.
+            window.run("navigator.locks.query().then(locks => window.held = locks.held)")
+            window.wait_until("window.held")
+            self.assertIn("tank 6 0 1950 0", window.run("held.map(lock => lock.name)"))
 
 
 if __name__ == "__main__":

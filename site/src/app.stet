@@ -12,6 +12,7 @@ import ./views/breed_screen { BreedScreen }
 import ./views/catalog_screen { CatalogScreen }
 import ./views/tank_screen { TankScreen }
 import ./views/care_panel
+import ./windows
 
 const config = site.Config { base: "./", wasm: ["site/src/paint/portrait"] }
 
@@ -22,7 +23,7 @@ claim never uses Tank.release except [tank_screen.offer_release]
 // The two functions of locks.stet are named because the browser's locks count as storage.
 claim never uses Storage.set except [
   saving.change_with,
-  keeper.pause_other_tabs,
+  windows.pause_others,
   locks.share,
   locks.is_held,
 ]
@@ -33,8 +34,8 @@ claim never uses keeper.grow except [care_panel.toggle_growth]
 view Page() {
   <div
     class="dark page"
-    on.pointerdown={keeper.pause_other_tabs()}
-    on.focusin={keeper.pause_other_tabs()}
+    on.pointerdown={windows.pause_others()}
+    on.focusin={windows.pause_others()}
   >
     <header>
       <h1 id="top" tabindex="-1">"One Row of Shell"</h1>

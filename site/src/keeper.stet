@@ -1,6 +1,4 @@
 // The page's state: the tank, which snail is on show, and whether time is passing for it.
-import page
-import storage
 import widgets/toasts
 import ./rules/care { Care }
 import ./rules/diary { days_to_grow }
@@ -20,7 +18,7 @@ pub live adults = @snails.filter(snail => snail.is_grown())
 
 var chosen_id = @tank.newest().id
 
-// If the chosen snail is released, here or in another tab, the newest becomes the chosen one.
+// If the chosen snail is released, here or in another window, the newest becomes the chosen one.
 pub live snail = @tank.get(@chosen_id) else @tank.newest()
 
 // The forecast begins with the rows that are printed, so its shell serves for those too.
@@ -40,28 +38,6 @@ task adopt_replacement {
 var started_id: Int? = none
 pub live is_growing = @started_id == @snail.id and not @snail.is_grown()
 pub live is_waiting_to_start = @snail.diary.age == 0 and not @is_growing
-
-// A day can't be taken back, and saving one could keep another tab waiting to save.
-// So each tab says when the person turns to it, and the others pause.
-live tab_in_use = storage.slot("tab_in_use", "", shows_notice: false, on.outside_change: pause())
-
-task announce_arrivals {
-  pause_other_tabs()
-  loop {
-    await Window.wait_for(["focus", "visibilitychange"])
-    if Window.is_visible() { pause_other_tabs() }
-  }
-}
-
-// Without storage the tabs can't hear each other, so any turning away might be to another of them.
-task pause_when_left {
-  run while @tab_in_use.has_failed
-
-  loop {
-    await Window.wait_for(["blur"])
-    pause()
-  }
-}
 
 pub var pace = Pace.steady
 
@@ -87,15 +63,9 @@ pub fn choose(id: Size) {
   @chosen_id = id
 }
 
-pub fn grow() {
-  pause_other_tabs()
-  @started_id = @snail.id
-}
+pub fn grow() { @started_id = @snail.id }
 
 pub fn pause() { @started_id = none }
-
-// The others only hear of a value that's new.
-pub fn pause_other_tabs() { @tab_in_use.set(page.uuid()) }
 
 pub action finish() {
   overlap if running

@@ -2,6 +2,7 @@
 import icons { Icon }
 import ../keeper { Pace }
 import ../rules/care { Care }
+import ../windows
 
 pub view CareIcon(care: Care) {
   match care {
@@ -33,7 +34,11 @@ pub view CarePanel() {
 }
 
 fn toggle_growth() {
-  if keeper.is_growing { keeper.pause() } else { keeper.grow() }
+  if keeper.is_growing { return keeper.pause() }
+
+  // A screen reader can press Grow with no pointer or focus, so the others may not have heard yet.
+  windows.pause_others()
+  keeper.grow()
 }
 
 view Timekeeping() {
