@@ -10,7 +10,6 @@ fn crowded_tank() -> Tank {
   var tank = Tank(), rng = random.new(3)
   for born in 1..=94 {
     id = tank.hatch(lay_egg(tank.snails[born % 5], tank.newest(), edit rng))
-      else panic("its parents are here")
     _ = tank.plan(id, Routine { care: :chill, interval: 36, first: 36 })
     tank.follow(id, if born < 94 { 360 } else { 300 })
   }

@@ -2,6 +2,7 @@
 import widgets/toasts
 import ./rules/care { Care }
 import ./rules/diary { days_to_grow }
+import ./rules/refusal { Refusal }
 import ./rules/snail { Egg, Snail }
 import ./rules/tank { Tank }
 import ./saving
@@ -83,32 +84,26 @@ pub action give(care: Care) {
 // so this says if that snail can't have any.
 fn tend(give_days: pure fn(edit Tank, Int)) {
   id = @snail.id
-  was_grown = await saving.change(tank => {
-    is_grown = tank.get(id)?.is_grown()
+  _ = await saving.change(tank => {
+    tank.check_can_grow(id)
     give_days(edit tank, id)
-    is_grown
-  }) else return
-
-  if was_grown is none {
-    toasts.show("That snail has left the tank, so nothing changed.", kind: :error)
-  } else if was_grown == true {
-    toasts.show("That snail is already grown, so nothing changed.", kind: :error)
+  }) catch refusal {
+    return announce(refusal)
   }
 }
 
 // Returns false, and says why, if the egg didn't hatch.
 pub fn hatch(egg: Egg) -> Bool {
-  hatchling = await saving.change(tank => tank.hatch(egg)) else return false
-  if hatchling is some(id) {
-    choose(id)
-  } else if @tank.is_out_of_ids() {
-    toasts.show("That egg can't hatch, since the tank has no names left to give.", kind: :error)
-  } else {
-    toasts.show("That egg can't hatch, since one of its parents has left the tank.", kind: :error)
+  hatchling = await saving.change(tank => tank.hatch(egg)) catch refusal {
+    announce(refusal)
+    return false
   }
 
-  hatchling is not none
+  choose(hatchling else return false)
+  true
 }
+
+fn announce(refusal: Refusal) { toasts.show(refusal.words, kind: :error) }
 
 pub fn release(id: Int) { _ = await saving.change(tank => tank.release(id)) }
 

@@ -86,12 +86,14 @@ pub action undo() {
   // The change is looked up only when its turn comes, since earlier presses may still be waiting.
   outcome = await saving.change_with(
     () => @changes.last(id),
-    (tank, last) => tank.undo(id, try last),
-  ) else return
+    (tank, last) => last.map(change => tank.undo(id, change)),
+  ) catch refusal {
+    return refuse(id, refusal.words)
+  }
 
-  // An earlier press may have undone the last one.
-  change = @changes.last(id) else return
-  restored = outcome else return explain_refusal(id)
+  // There's nothing to say if it wasn't saved, or if an earlier press has undone the last change.
+  some(some(restored)) = outcome else return
+  change = @changes.last(id) else panic("it has just been undone")
   @changes.forget_last(id)
   snail = keeper.find(id) else panic("its plan has just been undone")
   tell(id, Report { words: history.describe_undo(change, restored, snail.diary.age) })
@@ -106,22 +108,14 @@ pub fn start_planning() -> Size {
 
 // Returns how many days were planned, or else says why none could be.
 fn save(id: Size, routine: Routine) -> Int? {
-  outcome = try await saving.change(tank => history.plan(edit tank, id, routine))
-  (planned, change) = outcome else {
-    explain_refusal(id)
+  outcome = await saving.change(tank => history.plan(edit tank, id, routine)) catch refusal {
+    refuse(id, refusal.words)
     return none
   }
 
+  (planned, change) = try outcome
   @changes.record(id, change)
   planned
-}
-
-fn explain_refusal(id: Size) {
-  if keeper.find(id) is none {
-    refuse(id, "That snail has left the tank.")
-  } else {
-    refuse(id, "This tank has no room to record another change of plan.")
-  }
 }
 
 fn refuse(id: Size, words: Str) { tell(id, Report { words, is_refusal: true }) }

@@ -33,17 +33,17 @@ var line = List<Int>()
 var next_in_line = 0
 
 // Changes the tank as it was last saved. If that tank doesn't arrive in time, this changes nothing,
-// tells the person, and returns none.
-pub fn change<R: Owned + Copy>(make_change: pure fn(edit Tank) -> R) -> R? {
+// tells the person, and returns none. If the tank refuses the change, this fails with its reason.
+pub fn change<R: Owned + Copy, E>(make_change: pure fn(edit Tank) -> R fails E) -> R? fails E {
   await change_with(() => (), (tank, _) => make_change(edit tank))
 }
 
 // The same, for a change that depends on this window's earlier ones. It's handed what look_up gives
 // once those are all done.
-pub fn change_with<T: Owned + Copy, R: Owned + Copy>(
+pub fn change_with<T: Owned + Copy, R: Owned + Copy, E>(
   look_up: readonly fn() -> T,
-  make_change: pure fn(edit Tank, T) -> R,
-) -> R? {
+  make_change: pure fn(edit Tank, T) -> R fails E,
+) -> R? fails E {
   (place, deadline) = (@next_in_line, Clock.monotonic() + patience)
   @next_in_line += 1
   @line.push(place)
@@ -62,7 +62,8 @@ pub fn change_with<T: Owned + Copy, R: Owned + Copy>(
   none
 }
 
-fn change_unless_behind<R: Owned + Copy>(make_change: pure fn(edit Tank) -> R) -> R? {
+fn change_unless_behind<R: Owned + Copy, E>(make_change: pure fn(edit Tank) -> R fails E) -> R?
+    fails E {
   if not recovery.is_over { return none }
   @saved.read_again()
   name = lock_name()

@@ -1,5 +1,6 @@
 // The changes of plan that one window has made, and can still undo. They aren't saved.
-import ./diary { Age, Change, Routine }
+import ./diary { Age, Change, Diary, Routine }
+import ./refusal { Refusal }
 import ./snail { keeping_plan_prints_forecast }
 import ./tank { Tank }
 
@@ -33,29 +34,33 @@ pub fn History.forget_last(edit self, id: Int) {
   if edit @changes.get(id) is some(changes) { _ = changes.pop() }
 }
 
-spec fn planned_directly(tank: Tank, id: Int, routine: Routine) -> (Tank, Int?) {
+spec fn planned_directly(tank: Tank, id: Int, routine: Routine) -> (Tank, Int) fails Refusal {
   var changed = tank
   planned = changed.plan(id, routine)
   (changed, planned)
 }
 
 // Plans a routine, and returns how many days it planned, with the change that it made.
-pub fn plan(edit tank: Tank, id: Int, routine: Routine) -> (Int, Change)? {
-  spec direct = planned_directly(old tank, id, routine)
+pub fn plan(edit tank: Tank, id: Int, routine: Routine) -> (Int, Change) {
   claim never panics
-  claim identical(tank, direct.0) and result?.0 == direct.1
-  claim if result is some((_, change)) {
-    every at, was in old tank.snails {
-      if was.id == id {
-        identical(change.before, was.diary) and identical(change.after, tank.snails[at].diary)
-      }
+  claim if planned_directly(old tank, id, routine) returns direct {
+    succeeds and identical(tank, direct.0) and result.0 == direct.1
+  } else {
+    fails and identical(tank, old tank)
+  }
+
+  claim every at, was in old tank.snails {
+    if was.id == id and succeeds {
+      identical(result.1.before, was.diary) and identical(result.1.after, tank.snails[at].diary)
     }
   }
 
-  before = (try tank.get(id)).diary
-  planned = try tank.plan(id, routine)
-  (planned, Change { before, after: (try tank.get(id)).diary })
+  before = diary_of(tank, id)
+  planned = tank.plan(id, routine)
+  (planned, Change { before, after: diary_of(tank, id) })
 }
+
+fn diary_of(tank: Tank, id: Int) -> Diary { tank.get(id)?.diary else fail Refusal.gone_before_plan }
 
 // Says how many days an undo gave different care, and why it left any others that the change
 // altered.
@@ -69,13 +74,13 @@ pub fn describe_undo(change: Change, restored: Int, age: Age) -> Text {
 
 spec fn after_planning(tank: Tank, id: Int, routine: Routine) -> (Tank, Change)? {
   var changed = tank
-  (_, change) = try plan(edit changed, id, routine)
+  (_, change) = plan(edit changed, id, routine) catch _ { return none }
   (changed, change)
 }
 
 spec fn after_undoing(tank: Tank, id: Int, change: Change) -> Tank? {
   var changed = tank
-  _ = try changed.undo(id, change)
+  _ = changed.undo(id, change) catch _ { return none }
   changed
 }
 

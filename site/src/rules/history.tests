@@ -52,7 +52,7 @@ test "undoing agrees with a stack of whole plans for each snail, as the snails g
     match step {
       :plan(_) | :clear => {
         routine = if step is :plan(given) { given } else { Routine {} }
-        (_, change) = plan(edit tank, id, routine) else panic("the snail is here")
+        (_, change) = plan(edit tank, id, routine)
         history.record(id, change)
         book.plan(routine)
       }

@@ -3,6 +3,7 @@ import json { Json }
 import random
 import ./care { Care }
 import ./diary { Change, Diary, Routine }
+import ./refusal { Refusal }
 import ./register { are_in_order, has_true_pedigrees, has_wild_pair }
 import ./row { Entry }
 import ./snail { Egg, Snail, growing_keeps_rows, keeping_plan_prints_forecast, lay_egg }
@@ -131,28 +132,36 @@ fn Tank.has_parents_of(self, egg: Egg) -> Bool {
 }
 
 // Nobody could hatch this many, but a save that was edited by hand can say that they have.
-pub fn Tank.is_out_of_ids(self) -> Bool {
+fn Tank.is_out_of_ids(self) -> Bool {
   claim result == (@next_id == 1 << 56)
 
   Size.of(Int(@next_id) + 1) is none
 }
 
-// Returns the hatchling's id, or none if the egg isn't from two snails that are in the tank, or
-// there's no id left for it.
-pub fn Tank.hatch(edit self, egg: Egg) -> Size? {
+// Returns the hatchling's id. It fails if there's no id left, or if the egg isn't from two snails
+// that are in the tank.
+pub fn Tank.hatch(edit self, egg: Egg) -> Size {
   claim never panics
-  claim (result is not none) == ((old self).has_parents_of(egg) and not (old self).is_out_of_ids())
-  claim if result is none { identical(self, old self) }
-  claim result is none or identical(@snails, old @snails + [@newest()])
-  claim every snail in old @snails { snail.id != result }
-  claim if result is some(id) {
-    @newest().id == id
+  claim succeeds == ((old self).has_parents_of(egg) and not (old self).is_out_of_ids())
+  claim if fails { identical(self, old self) }
+  claim if fails refusal {
+    refusal == if (old self).is_out_of_ids() { :out_of_ids } else { :parent_gone }
+  }
+
+  claim if succeeds { identical(@snails, old @snails + [@newest()]) }
+  claim if succeeds {
+    every snail in old @snails { snail.id != result }
+  }
+
+  claim if succeeds {
+    @newest().id == result
       and @newest().egg == egg
       and @newest().diary.age == 0
       and every day in 1..=360 { @newest().diary.care_due(day) == :graze }
   }
 
-  if not @has_parents_of(egg) or @is_out_of_ids() { return none }
+  if @is_out_of_ids() { fail Refusal.out_of_ids }
+  if not @has_parents_of(egg) { fail Refusal.parent_gone }
   id = @next_id
   @next_id += 1
   @snails.push(Snail { id, egg, diary: Diary() })
@@ -162,6 +171,15 @@ pub fn Tank.hatch(edit self, egg: Egg) -> Size? {
 spec fn are_others_untouched(before: [Snail], after: [Snail], id: Int) -> Bool {
   after.size == before.size
     and every at, was in before { was.id == id or identical(after[at], was) }
+}
+
+// Fails unless the snail is here, and has days still to come.
+pub fn Tank.check_can_grow(self, id: Int) {
+  claim never panics
+  claim succeeds == any snail in @snails { snail.id == id and snail.diary.age < 360 }
+
+  snail = @get(id) else fail Refusal.gone_before_care
+  if snail.is_grown() { fail Refusal.already_grown }
 }
 
 // Gives one snail one day of care, in place of what was planned for that day alone.
@@ -200,22 +218,22 @@ pub fn Tank.follow(edit self, id: Int, days: Int) {
   @snails[at].diary.follow(days)
 }
 
-// Returns how many days it planned. It's none if the snail has gone, or if a save that was edited
+// Returns how many days it planned. It fails if the snail has gone, or if a save that was edited
 // by hand leaves no room to count another change.
-pub fn Tank.plan(edit self, id: Int, routine: Routine) -> Int? {
+pub fn Tank.plan(edit self, id: Int, routine: Routine) -> Int {
   claim never panics
-  claim (result is none) == ((old self).get(id) is none or old @plan_changes == 1 << 56)
-  claim if result is none or result == 0 { identical(self, old self) }
+  claim fails == ((old self).get(id) is none or old @plan_changes == 1 << 56)
+  claim if fails or result == 0 { identical(self, old self) }
   claim are_others_untouched(old @snails, @snails, id)
   claim every at, was in old @snails {
-    if was.id == id and result is some(planned) {
+    if was.id == id and succeeds {
       @snails[at].diary.adds_routine(was.diary, routine)
-        and planned == range_list(was.diary.age + 1, 361).count(day => routine.falls_on(day))
+        and result == range_list(was.diary.age + 1, 361).count(day => routine.falls_on(day))
     }
   }
 
-  at = try @snails.find_where(snail => snail.id == id)
-  plan_changes = try Size.of(Int(@plan_changes) + 1)
+  at = @snails.find_where(snail => snail.id == id) else fail Refusal.gone_before_plan
+  plan_changes = Size.of(Int(@plan_changes) + 1) else fail Refusal.out_of_changes
   var diary = @snails[at].diary
   planned = diary.plan_routine(routine)
   if planned > 0 {
@@ -226,23 +244,23 @@ pub fn Tank.plan(edit self, id: Int, routine: Routine) -> Int? {
   planned
 }
 
-// Returns how many days it gave different care. It's none just when a plan would be refused.
-pub fn Tank.undo(edit self, id: Int, change: Change) -> Int? {
+// Returns how many days it gave different care. It fails just when a plan would.
+pub fn Tank.undo(edit self, id: Int, change: Change) -> Int {
   claim never panics
-  claim (result is none) == ((old self).get(id) is none or old @plan_changes == 1 << 56)
-  claim if result is none or result == 0 { identical(self, old self) }
+  claim fails == ((old self).get(id) is none or old @plan_changes == 1 << 56)
+  claim if fails or result == 0 { identical(self, old self) }
   claim are_others_untouched(old @snails, @snails, id)
   claim every at, was in old @snails {
-    if was.id == id and result is some(restored) {
+    if was.id == id and succeeds {
       diary = @snails[at].diary
       diary.takes_back(was.diary, change)
-        and restored == range_list(diary.age + 1, 361)
+        and result == range_list(diary.age + 1, 361)
           .count(day => diary.care_due(day) != was.diary.care_due(day))
     }
   }
 
-  at = try @snails.find_where(snail => snail.id == id)
-  plan_changes = try Size.of(Int(@plan_changes) + 1)
+  at = @snails.find_where(snail => snail.id == id) else fail Refusal.gone_before_plan
+  plan_changes = Size.of(Int(@plan_changes) + 1) else fail Refusal.out_of_changes
   var diary = @snails[at].diary
   restored = diary.undo(change)
   if restored > 0 {

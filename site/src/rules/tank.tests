@@ -10,7 +10,7 @@ fn egg_of(tank: Tank, mother: Size, father: Size) -> Egg {
 
 test "a hatchling is a generation on from its later parent" {
   var tank = Tank()
-  id = tank.hatch(egg_of(tank, 0, 1)) else panic("its parents are here")
+  id = tank.hatch(egg_of(tank, 0, 1))
   expect tank.get(id)?.egg.generation == 1
   expect egg_of(tank, 0, 6).generation == 2
 }
@@ -24,27 +24,33 @@ test "an egg hatches only with the tables of the parents that it names" {
   var tank = Tank()
   egg = egg_of(tank, 0, 4)
   for (mother, father) in [(u8(110), u8(90)), (30, 110), (90, 30)] {
-    expect tank.hatch(Egg { ..egg, genome: genome_from(mother, father) }) is none
+    expect tank.hatch(Egg { ..egg, genome: genome_from(mother, father) }) fails Refusal.parent_gone
   }
 
-  expect tank.hatch(Egg { ..egg, parents: none }) is none
+  expect tank.hatch(Egg { ..egg, parents: none }) fails Refusal.parent_gone
   expect tank == Tank()
   expect tank.hatch(Egg { ..egg, genome: genome_from(30, 90) }) == 6
 }
 
 test "care reaches only the snail that it's for" {
   var tank = Tank()
-  id = tank.hatch(egg_of(tank, 0, 1)) else panic("its parents are here")
+  id = tank.hatch(egg_of(tank, 0, 1))
   tank.care_for(id, :fast)
   tank.follow(id, 9)
   tank.care_for(99, :fast)
   expect tank.snails.map(snail => snail.diary.age) == [360, 360, 360, 360, 360, 150, 10]
 }
 
+test "only a snail that's here and not yet grown can grow" {
+  expect Tank().check_can_grow(5) succeeds
+  expect Tank().check_can_grow(0) fails Refusal.already_grown
+  expect Tank().check_can_grow(6) fails Refusal.gone_before_care
+}
+
 test "wild snails stay, and a released snail's name isn't given again" {
   var tank = Tank()
   egg = egg_of(tank, 0, 1)
-  first = tank.hatch(egg) else panic("its parents are here")
+  first = tank.hatch(egg)
   tank.release(first)
   tank.release(0)
   _ = tank.hatch(egg)
@@ -116,9 +122,11 @@ test "a tank agrees with plain lists of care, and is read back after every step"
         }
       }
       :plan(id, routine) => {
-        var planned: Int? = none
-        if id < lives.size and edit lives[id] is some(life) { planned = life.plan(routine) }
-        expect tank.plan(id, routine) == planned
+        if id < lives.size and edit lives[id] is some(life) {
+          expect tank.plan(id, routine) == life.plan(routine)
+        } else {
+          expect tank.plan(id, routine) fails Refusal.gone_before_plan
+        }
       }
       :grow(id, days) => {
         tank.follow(id, days)
@@ -161,7 +169,8 @@ test "an undo is counted as a change of plan, unless it changes nothing or its s
   var tank = Tank()
   _ = tank.plan(5, Routine { care: :fast })
   change = Change { before: Tank().newest().diary, after: tank.newest().diary }
-  expect [tank.undo(99, change), tank.undo(5, change), tank.undo(5, change)] == [none, 210, 0]
+  expect tank.undo(99, change) fails Refusal.gone_before_plan
+  expect [tank.undo(5, change), tank.undo(5, change)] == [210, 0]
   expect tank.snails == Tank().snails and tank.plan_changes == 2
 }
 
