@@ -3,7 +3,7 @@ import widgets/dialog
 import widgets/toasts
 import ./keeper
 import ./rules/care { Care }
-import ./rules/diary { Routine, days_to_grow }
+import ./rules/diary { Routine, all_grazing, days_to_grow }
 import ./rules/history { History }
 import ./rules/typed
 import ./saving
@@ -61,7 +61,7 @@ pub action offer_to_clear() {
   question = "Clear {keeper.snail.name()}'s plan?"
   detail = "Every unprinted day goes back to grazing. The printed rows stay."
   if not await dialog.confirm(question, detail, accept: "Clear it", is_destructive: true) { return }
-  if await save(id, Routine {}) is not none {
+  if await save(id, all_grazing) is not none {
     tell(id, Report { words: "Every unprinted day is now grazing." })
   }
 }

@@ -76,7 +76,8 @@ fn change_unless_behind<R: Owned + Copy, E>(make_change: pure fn(edit Tank) -> R
   @saved.change(make_change)
 }
 
+// The name has to keep this form, since a window on an earlier release takes the same locks.
 fn lock_name() -> Text {
-  (hatched, released, days, plan_changes) = @tank.progress()
-  "tank {hatched} {released} {days} {plan_changes}"
+  progress = @tank.progress()
+  "tank {progress.hatched} {progress.released} {progress.days} {progress.plan_changes}"
 }

@@ -71,13 +71,15 @@ pub fn Diary.follow(edit self, days: Int) {
 pub type Interval = Int where 1 <= it <= days_to_grow
 
 // One kind of care, on the first day and each interval after it, up to and including the last day.
-// With the defaults, it's grazing on every day.
 pub data Routine {
   care: Care = :graze,
   interval: Interval = 1,
   first: Day = 1,
   last: Day = days_to_grow,
 }
+
+// Planning this clears a plan, since it puts every unprinted day back to grazing.
+pub const all_grazing = Routine { care: :graze, interval: 1, first: 1, last: days_to_grow }
 
 pub fn Routine.falls_on(self, day: Int) -> Bool {
   claim result == (day <= @last and any times in 0..360 { day == @first + times * @interval })
@@ -192,7 +194,8 @@ pub fn Diary.undo(edit self, change: Change) -> Int {
   restored
 }
 
-// An unprinted day that has other care by now was planned in another window, whose change stays.
+// Whether the change altered this day, and the day still has the care that the change gave it. Any
+// other care was planned in another window, whose change stays.
 fn Diary.is_undoable(self, change: Change, day: Int) -> Bool {
   change.alters(day) and @care_due(day) == change.after.care_due(day)
 }

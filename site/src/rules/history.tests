@@ -1,5 +1,6 @@
 import json
 import ./care { Care }
+import ./diary { all_grazing }
 
 type Step = plan(Routine) | clear | undo | grow(u8) | tend(Care)
 
@@ -51,7 +52,7 @@ test "undoing agrees with a stack of whole plans for each snail, as the snails g
     edit book = books[id - 5]
     match step {
       :plan(_) | :clear => {
-        routine = if step is :plan(given) { given } else { Routine {} }
+        routine = if step is :plan(given) { given } else { all_grazing }
         (_, change) = plan(edit tank, id, routine)
         history.record(id, change)
         book.plan(routine)

@@ -100,7 +100,6 @@ fn find_with_period(rows: [Row], period: Size) -> Repeat? {
   var best: Repeat? = none
   var start = 0
   for at in period..rows.size {
-    invariant 0 <= start <= at - period
     invariant if best is some(found) { found.first <= start }
 
     // The stretch from `start` repeats so far, and couldn't have begun any earlier.

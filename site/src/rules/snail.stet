@@ -1,7 +1,7 @@
 // A snail is the egg that it came from, and the care that it has had since.
 import json { Json }
 import random { Rng }
-import ./diary { Age, Diary, Routine, days_to_grow }
+import ./diary { Age, Diary, all_grazing, days_to_grow }
 import ./genome { Genome }
 import ./looks { Looks }
 import ./row { Cell, Rule, lip_cells, row_of }
@@ -76,7 +76,7 @@ pub fn Snail.without_plan(self) -> Snail {
   claim result.continues(self) and result.diary.age == @diary.age
 
   var printed = copy self
-  _ = printed.diary.plan_routine(Routine {})
+  _ = printed.diary.plan_routine(all_grazing)
   printed
 }
 

@@ -60,11 +60,19 @@ pub spec fn Tank.keeps_plans(self, earlier: Tank) -> Bool {
   }
 }
 
-// How many snails have hatched, how many have been released, how many days the rest have had, and
-// how many times a plan has been changed.
-pub fn Tank.progress(self) -> (Int, Int, Int, Int) {
-  days = @snails.sum(snail => Int(snail.diary.age))
-  (@next_id, Int(@next_id) - @snails.size, days, @plan_changes)
+// How far a tank has got. `days` are those of the snails that are still here, so a release lowers
+// them, and they have to be compared after `released`.
+pub data Progress { hatched: Int, released: Int, days: Int, plan_changes: Int }
+
+pub Progress is Ordered
+
+pub fn Tank.progress(self) -> Progress {
+  Progress {
+    hatched: @next_id,
+    released: Int(@next_id) - @snails.size,
+    days: @snails.sum(snail => Int(snail.diary.age)),
+    plan_changes: @plan_changes,
+  }
 }
 
 pub fn Tank.new() -> Tank {
@@ -232,16 +240,7 @@ pub fn Tank.plan(edit self, id: Int, routine: Routine) -> Int {
     }
   }
 
-  at = @snails.find_where(snail => snail.id == id) else fail Refusal.gone_before_plan
-  plan_changes = Size.of(Int(@plan_changes) + 1) else fail Refusal.out_of_changes
-  var diary = @snails[at].diary
-  planned = diary.plan_routine(routine)
-  if planned > 0 {
-    @snails[at].diary = diary
-    @plan_changes = plan_changes
-  }
-
-  planned
+  change_plan(edit @snails, edit @plan_changes, id, diary => diary.plan_routine(routine))
 }
 
 // Returns how many days it gave different care. It fails just when a plan would.
@@ -259,16 +258,22 @@ pub fn Tank.undo(edit self, id: Int, change: Change) -> Int {
     }
   }
 
-  at = @snails.find_where(snail => snail.id == id) else fail Refusal.gone_before_plan
-  plan_changes = Size.of(Int(@plan_changes) + 1) else fail Refusal.out_of_changes
-  var diary = @snails[at].diary
-  restored = diary.undo(change)
-  if restored > 0 {
-    @snails[at].diary = diary
-    @plan_changes = plan_changes
-  }
+  change_plan(edit @snails, edit @plan_changes, id, diary => diary.undo(change))
+}
 
-  restored
+// Revises one snail's plan, and counts that as a change if `revise` says that it reached any days.
+// It takes a tank's fields, since a method would have to keep the tank's claims for any `revise`.
+fn change_plan(
+  edit snails: List<Snail>,
+  edit plan_changes: Size,
+  id: Int,
+  revise: fn(edit Diary) -> Int,
+) -> Int {
+  at = snails.find_where(snail => snail.id == id) else fail Refusal.gone_before_plan
+  one_more = Size.of(Int(plan_changes) + 1) else fail Refusal.out_of_changes
+  days = revise(edit snails[at].diary)
+  if days > 0 { plan_changes = one_more }
+  days
 }
 
 // The wild snails stay, so that there's always a pair to cross.
