@@ -11,35 +11,49 @@ pub table Family | label: Str      | hint: Str {
   plain          | "Plain"         | "The lip settles on one color"
 }
 
-// A restless shell counts as triangles if it has one for every this many rows.
-const rows_per_triangle = 12
+// A row is slipping if each of its last two steps took this many days at most.
+const max_days_per_step = 8
 
 // Stripes and bands need only three quarters of the lip, but it has to keep to them for many rows,
 // since the inside of a triangle holds still for a few.
-const most_cells = 54
+const min_cells_in_step = 54
 const run_rows = 12
 
-const most_days_per_step = 8
+// A shell has enough triangles if it has one for every this many rows.
+const rows_per_triangle = 12
 
-// The family that most of the rows belong to.
+// The family that most of the rows vote for. A tie goes to the one that's listed first.
 pub fn classify(rows: [Row]) -> Family {
-  restless: Family = if has_enough_triangles(rows) { :triangles } else { :lace }
-
+  is_tented = has_enough_triangles(rows)
   cells_on = rows.map(row => row.count(is_on => is_on))
   var votes = List<Family>()
-  for day in 2..rows.size {
-    votes.push(
-      if is_slipping(rows, cells_on, day) { :bars } else { settled_family(rows, day) else restless }
-    )
-  }
+  for day in 2..rows.size { votes.push(vote_of(rows, day, cells_on, is_tented)) }
 
   Family.all.max_by(family => votes.count(vote => vote == family)) else panic("there are families")
+}
+
+// One row's vote, by the tests in README.md and in their order. `cells_on` has the count for each
+// row, and `is_tented` is whether the whole shell has enough triangles.
+fn vote_of(rows: [Row], day: Int, cells_on: [Int], is_tented: Bool) -> Family {
+  if is_slipping(rows, cells_on, day) { return :bars }
+
+  is_still = rows[day] == rows[day - 1]
+  is_one_color = cells_on[day] == 0 or cells_on[day] == lip_cells
+  if is_one_color {
+    return if is_still { :plain } else { :bands }
+  }
+
+  if is_still { return :stripes }
+
+  if stripes_or_bands(rows, day) is some(family) { return family }
+  if rows[day] == rows[day - 2] { return :checks }
+  if is_tented { :triangles } else { :lace }
 }
 
 // Whether the whole lip has just taken the same step twice running. Rows with different numbers of
 // cells on can't be a step apart, which rules most of them out quickly.
 fn is_slipping(rows: [Row], cells_on: [Int], day: Int) -> Bool {
-  any step_days in 1..=min(day / 2, most_days_per_step) {
+  any step_days in 1..=min(day / 2, max_days_per_step) {
     first = day - 2 * step_days
     cells_on[day] == cells_on[day - step_days]
       and cells_on[day] == cells_on[first]
@@ -57,32 +71,18 @@ fn is_two_steps(run: [Row], step_days: Int) -> Bool {
   }
 }
 
-// It's none if that day's row is nothing like the rows before it.
-fn settled_family(rows: [Row], day: Int) -> Family? {
-  row = rows[day]
-  last = rows[day - 1]
-  before_last = rows[day - 2]
-  if row.all(cell => cell == row[0]) {
-    return if row == last { :plain } else { :bands }
-  }
-
-  if row == last { return :stripes }
-  if row == before_last { return family_of_most(rows, day) else :checks }
-  family_of_most(rows, day)
-}
-
-// Stripes or bands, if most of the lip has kept to them through the run of rows that ends on this
-// day.
-fn family_of_most(rows: [Row], day: Int) -> Family? {
+// It's none unless enough cells have held still, or blinked in step, through the run of rows that
+// ends on this day.
+fn stripes_or_bands(rows: [Row], day: Int) -> Family? {
   if day + 1 < run_rows { return none }
   run = rows[day + 1 - run_rows..=day]
 
   // Each is counted by the color that it starts with, off and then on.
-  var still = [0, 0], blinking = [0, 0], restless = 0
+  var still = [0, 0], blinking = [0, 0], out_of_step = 0
   for cell, is_on in run[0] {
     if not keeps_its_beat(run, cell) {
-      restless += 1
-      if lip_cells - restless < most_cells { return none }
+      out_of_step += 1
+      if lip_cells - out_of_step < min_cells_in_step { return none }
       continue
     }
 
@@ -90,10 +90,10 @@ fn family_of_most(rows: [Row], day: Int) -> Family? {
     if run[1][cell] == is_on { still[color] += 1 } else { blinking[color] += 1 }
   }
 
-  if blinking.any(count => count >= most_cells) { return :bands }
+  if blinking.any(count => count >= min_cells_in_step) { return :bands }
 
   // Still cells that are all one color are just the ground behind some other pattern.
-  if still.sum() >= most_cells and not still.has(0) { return :stripes }
+  if still.sum() >= min_cells_in_step and not still.has(0) { return :stripes }
   none
 }
 

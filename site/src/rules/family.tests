@@ -1,10 +1,10 @@
 import random
-import ./diary { Routine }
+import ./diary { Routine, all_grazing }
 import ./helpers { diary_after, each_multiple }
 import ./row { Row, Rule, row_of }
 import ./shell { Shell }
 
-fn family_of(number: u8, routine: Routine = Routine {}) -> Family {
+fn family_of(number: u8, routine: Routine = all_grazing) -> Family {
   diary = diary_after(routine, 360)
   classify(
     Shell(row_of([3, 11, 12, 25, 33, 34, 35, 47, 58, 60]), Rule.numbered(number), diary).rows
@@ -37,8 +37,8 @@ test "a fast wipes out the bars of rule 7, and leaves bands" {
 }
 
 // Up to a quarter of the lip, which misbehaves in a way that repeats every `period` rows. One more
-// cell, well clear of these, is always out of step. That stops the whole lip from slipping to and
-// fro, which no table can do.
+// cell, well clear of these, is always out of step and never moves. Without it, the flawed cells
+// could hop round the lip in even steps, which is slipping, as a test below shows.
 data Flaw { cells: List<FlawedCell>, period: Period, seed: Int }
 type FlawedCell = Int where 0 <= it <= 62
 type Period = Int where 1 <= it <= 12
@@ -69,6 +69,12 @@ test "stripes are Stripes, whatever a quarter of the lip does" (flaw: Flaw, widt
 
 test "bands are Bands, whatever a quarter of the lip does" (flaw: Flaw) {
   expect classify(flaw.spoil(painted((day, _) => day % 2 == 0))) == :bands
+}
+
+test "a flaw that hops round the lip is Slanting bars, unless another stays where it is" {
+  hopping = painted((day, cell) => (day % 2 == 0) != (cell == 24 * (day % 3)))
+  expect classify(hopping) == :bars
+  expect classify((Flaw { cells: [], period: 1, seed: 0 }).spoil(hopping)) == :bands
 }
 
 test "no flaw turns checks into Stripes or Bands" (flaw: Flaw) {
@@ -139,6 +145,6 @@ test "eight days for a step is the limit" {
 }
 
 test "a step of half a motif, which the next undoes, isn't slipping" {
-  expect classify(Shell(row_of([36, 44]), Rule.numbered(54), diary_after(Routine {}, 360)).rows)
+  expect classify(Shell(row_of([36, 44]), Rule.numbered(54), diary_after(all_grazing, 360)).rows)
     != :bars
 }
