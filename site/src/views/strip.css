@@ -5,25 +5,6 @@
 .sheet { position: relative; width: 288px; max-width: calc(100% - 22px); margin-block: 10px }
 .sheet :global(canvas) { display: block; width: 100%; aspect-ratio: 72 / 361; image-rendering: pixelated }
 
-.mark {
-  position: absolute;
-  left: 100%;
-  display: flex;
-  align-items: center;
-  gap: 2px;
-  color: var(--care);
-  font-size: 0.75rem;
-  translate: 0 -50%;
-}
-
-.mark::before { content: ""; width: 5px; border-top: 2px solid }
-
-.planned::before { border-top-style: dotted }
-
-/* Care that changed nothing is gray and struck through. */
-.mark.idle { color: #8fa3a8 }
-.idle::after { content: ""; position: absolute; right: -2px; width: 17px; border-top: 2px solid; rotate: -45deg }
-
 /* The forecast is seen as if through water, which leaves its pattern clear. */
 #unprinted { position: absolute; inset-inline: 0; bottom: 0 }
 #unprinted::before { content: ""; position: absolute; inset: 0; background: #b4d8f4; mix-blend-mode: multiply }
