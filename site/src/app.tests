@@ -1,5 +1,7 @@
 import test_tabs { BrowserTab, TestColor, css, open_tab, wait }
-import ./helpers { add_routine, drawn_row, grazed, saved_tank, text_of }
+import ./helpers {
+  add_routine, drawn_row, grazed, rows_scrolled_past, saved_tank, spiral_colors, text_of,
+}
 
 with test_tabs
 
@@ -141,11 +143,6 @@ test "choosing another snail pauses the one that was growing" {
   expect text_of(tab, ".shelf [aria-pressed=true]") == "Pip Table 126 Day 150"
 }
 
-fn spiral_colors(tab: BrowserTab) -> List<TestColor> {
-  wait(300ms)
-  [200.0, 230.0, 260.0, 290.0].map(at => tab.color_at(css("#spiral"), at, at))
-}
-
 test "a drag turns the shell, until it's let go" {
   tab = open_tab("/")
   at_first = spiral_colors(tab)
@@ -199,10 +196,6 @@ test "the lip stays in view for someone who tabs past it to Grow" {
   for key in ["tab", "enter"] { tab.press(key) }
   wait(1050ms)
   expect text_of(tab, "#age") == "Day 158 of 360" and is_lip_in_view(tab)
-}
-
-fn rows_scrolled_past(tab: BrowserTab) -> F64 {
-  ((tab.bounding_box(css(".scroller")).y - tab.bounding_box(css("#strip")).y) / 4.0).round()
 }
 
 test "moving the focus round the page, either way, never scrolls the unrolled shell" {

@@ -2,8 +2,8 @@ import json
 import test_tabs { css, open_tab, wait }
 import ./helpers { add_routine, drawn_row, text_of }
 import ./rules/diary { Diary }
-import ./rules/genome { Genome }
-import ./rules/row { Rule }
+import ./rules/helpers as rule_helpers { snail_of_table }
+import ./rules/snail { Snail }
 import ./rules/tank { Tank }
 
 with test_tabs
@@ -50,9 +50,7 @@ test "a listing leads to its snail, and on to breeding from it" {
 
 test "a line that steps every four days is Slanting bars, in the forecast and in the catalog" {
   var saved = Tank().stand_in()
-  edit pip = saved.snails[5]
-  pip.egg.genome = Genome(Rule.numbered(166), Rule.numbered(166), [:mother; 8])
-  (pip.egg.speckles, pip.diary) = ([10, 12], Diary())
+  saved.snails[5] = Snail { ..snail_of_table(166, [10, 12], Diary()), id: 5 }
   tab = open_tab("/")
   tab.store(:unsent, "tank", json.encode(saved))
   expect text_of(tab, "#outlook")

@@ -1,4 +1,5 @@
 import test_tabs { BrowserTab, becomes_true, css, open_tab }
+import ./helpers { cell_pixels }
 
 with test_tabs
 
@@ -28,5 +29,5 @@ test "a mark is level with the row that was disturbed" {
   tab = open_tab("/")
   mark = tab.bounding_box(css(".mark[title='Fast on day 122']"))
   below_top = mark.y + mark.height / 2.0 - tab.bounding_box(css("#strip")).y
-  expect (below_top / 4.0).floor() == 122.0
+  expect (below_top / cell_pixels).floor() == 122.0
 }

@@ -1,5 +1,8 @@
 import test_tabs { BrowserTab, TestColor, css, open_tab, wait }
-import ./helpers { add_routine, drawn_row, grazed, plan_day, planned_marks, saved_tank, text_of }
+import ./helpers {
+  add_routine, cell_pixels, drawn_row, grazed, plan_day, planned_marks, rows_scrolled_past,
+  saved_tank, spiral_colors, text_of,
+}
 
 with test_tabs
 
@@ -21,7 +24,8 @@ test "just the unprinted rows are shaded" {
   tab = open_tab("/")
   tab.click("Graze")
   (strip, shade) = (tab.bounding_box(css("#strip")), tab.bounding_box(css("#unprinted")))
-  expect ((shade.y - strip.y) / 4.0).round() == 152.0 and (shade.height / 4.0).round() == 209.0
+  expect ((shade.y - strip.y) / cell_pixels).round() == 152.0
+    and (shade.height / cell_pixels).round() == 209.0
   tab.click("Finish")
   expect tab.count(css("#unprinted")) == 0
 }
@@ -64,15 +68,11 @@ test "the view holds still while the plan changes, and goes back to the lip for 
   tab = open_tab("/")
   tab.scroll_by(css(".scroller"), 0.0, 500.0)
   wait(500ms)
-  far_down = scrolled(tab)
+  far_down = rows_scrolled_past(tab)
   add_routine(tab, "Chill", 7, 151, 360)
-  expect far_down > 800.0 and scrolled(tab) == far_down
+  expect far_down > 200.0 and rows_scrolled_past(tab) == far_down
   tab.click("Graze")
-  expect scrolled(tab) < 4.0 * 151.0
-}
-
-fn scrolled(tab: BrowserTab) -> F64 {
-  tab.bounding_box(css(".scroller")).y - tab.bounding_box(css("#strip")).y
+  expect rows_scrolled_past(tab) < 151.0
 }
 
 test "the forecast names a family and a repeat, which the catalog lists only once they're printed" {
@@ -91,11 +91,6 @@ test "the forecast names a family and a repeat, which the catalog lists only onc
   tab.click("Catalog")
   expect tab.texts(css("tbody tr"))[0]
     == "Pip Triangles Repeats every 56 rows, days 195 to 360 126 0"
-}
-
-fn spiral_colors(tab: BrowserTab) -> List<TestColor> {
-  wait(300ms)
-  List.filled_by(12, step => tab.color_at(css("#spiral"), 130.0 + 20.0 * F64(step), 250.0))
 }
 
 test "a switch shows the spiral that Finish then prints, and labels it a forecast" {

@@ -1,15 +1,9 @@
 import test_tabs { BrowserTab, css, open_tab, wait }
-import ./helpers { add_routine, plan_day, planned_marks, saved_tank, text_of }
+import ./helpers { add_routine, plan_day, planned_marks, saved_tank, text_of, with_hatchling }
 
 with test_tabs
 
 const how_to_start = "Press Grow, Finish or a care button to start this shell."
-
-fn with_hatchling() -> BrowserTab {
-  tab = open_tab("/")
-  for step in ["Breed", "Hatch: egg 1"] { tab.click(step) }
-  tab
-}
 
 test "a twin waits, so it gets none of its sibling's routine" {
   tab = with_hatchling()

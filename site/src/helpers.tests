@@ -1,5 +1,6 @@
+// What more than one file of page tests needs.
 import json
-import test_tabs { BrowserTab, css, role }
+import test_tabs { BrowserTab, TestColor, css, open_tab, role, wait }
 import ./rules/looks { Pigment }
 import ./rules/tank { Tank }
 
@@ -7,6 +8,19 @@ pub fn text_of(tab: BrowserTab, selector: Str) -> Text { tab.texts(css(selector)
 
 pub fn saved_tank(tab: BrowserTab) -> Tank {
   json.decode<Tank>(tab.stored(:unsent, "tank") else panic("the tank is saved"))
+}
+
+// A new tank, with Winkle just hatched and on show.
+pub fn with_hatchling() -> BrowserTab {
+  tab = open_tab("/")
+  for step in ["Breed", "Hatch: egg 1"] { tab.click(step) }
+  tab
+}
+
+pub fn with_growing_hatchling() -> BrowserTab {
+  tab = with_hatchling()
+  tab.click("Grow")
+  tab
 }
 
 pub fn has_pigment(tab: BrowserTab, canvas: Str, x: F64, y: F64, pigment: Pigment) -> Bool {
@@ -64,9 +78,40 @@ pub fn planned_marks(tab: BrowserTab) -> List<Text> {
   )
 }
 
-// Cells count from 1, as the page counts them.
-pub fn click_cell(tab: BrowserTab, day: Int, cell: Int) {
-  tab.point_at(css(".sheet"), F64(4 * cell - 2), F64(4 * day + 2))
+// Some points down the spiral's diagonal and across its middle, once it has been drawn in detail.
+pub fn spiral_colors(tab: BrowserTab) -> List<TestColor> {
+  wait(300ms)
+  diagonal = List.filled_by(4, step => (200 + 30 * step, 200 + 30 * step))
+  middle = List.filled_by(12, step => (130 + 20 * step, 250))
+  (diagonal + middle).map(((x, y)) => tab.color_at(css("#spiral"), F64(x), F64(y)))
+}
+
+// The width and height of a cell of the unrolled shell.
+pub const cell_pixels = 4.0
+
+// The middle of a cell, from the sheet's corner. Cells count from 1, as the page counts them.
+pub fn middle_of(day: Int, cell: Int = 26) -> (F64, F64) {
+  (cell_pixels * (F64(cell) - 0.5), cell_pixels * (F64(day) + 0.5))
+}
+
+pub fn point_at_day(tab: BrowserTab, day: Int, cell: Int = 26) {
+  (x, y) = middle_of(day, cell: cell)
+  tab.point_at(css(".sheet"), x, y)
+}
+
+pub fn click_day(tab: BrowserTab, day: Int, cell: Int = 26) {
+  point_at_day(tab, day, cell: cell)
   tab.pointer_down()
   tab.pointer_up()
+}
+
+pub fn tap_day(tab: BrowserTab, day: Int) {
+  (x, y) = middle_of(day)
+  tab.finger_down(css(".sheet"), x, y)
+  tab.finger_up()
+}
+
+// This isn't rounded, so it shows a scroll of even one pixel.
+pub fn rows_scrolled_past(tab: BrowserTab) -> F64 {
+  (tab.bounding_box(css(".scroller")).y - tab.bounding_box(css("#strip")).y) / cell_pixels
 }

@@ -1,20 +1,14 @@
 import json
 import test_tabs { BrowserTab, css, open_blank_tab, open_tab, wait }
-import ./helpers { planned_marks, saved_tank, text_of }
+import ./helpers { planned_marks, saved_tank, text_of, with_growing_hatchling }
 
 with test_tabs
 
 const first_release: [u8] = embed "rules/golden/first_release.json"
 
-fn with_hatchling() -> BrowserTab {
-  tab = open_tab("/")
-  for step in ["Breed", "Hatch: egg 1", "Grow"] { tab.click(step) }
-  tab
-}
-
 test "a release has to be confirmed, and doesn't set the next snail growing" {
   set_time_limit(120s)
-  tab = with_hatchling()
+  tab = with_growing_hatchling()
   for step in ["Release", "Cancel"] { tab.click(step) }
   expect text_of(tab, ".stage h2") == "Winkle"
   for key in ["escape", "enter"] {
@@ -31,7 +25,7 @@ test "a release has to be confirmed, and doesn't set the next snail growing" {
 
 test "a released parent is still named by its child, and no longer lays eggs" {
   set_time_limit(120s)
-  tab = with_hatchling()
+  tab = with_growing_hatchling()
   for step in ["Finish", "Breed from Winkle", "Hatch: egg 1", "Winkle", "Release", "Let it go"] {
     tab.click(step)
   }
@@ -43,7 +37,7 @@ test "a released parent is still named by its child, and no longer lays eggs" {
 
 test "a growing snail can be released from another tab" {
   set_time_limit(120s)
-  tab = with_hatchling()
+  tab = with_growing_hatchling()
   other = open_tab("/")
   for step in ["Release", "Let it go"] { other.click(step) }
   wait(1s)
@@ -51,7 +45,7 @@ test "a growing snail can be released from another tab" {
 }
 
 test "a release that arrives while the snail is still growing doesn't set the next one growing" {
-  tab = with_hatchling()
+  tab = with_growing_hatchling()
   var tank = saved_tank(tab)
   tank.release(6)
   tab.store(:unsent, "tank", json.encode(tank))
@@ -61,7 +55,7 @@ test "a release that arrives while the snail is still growing doesn't set the ne
 
 test "a release takes only the snail that was asked about, even if another is on show by then" {
   set_time_limit(120s)
-  tab = with_hatchling()
+  tab = with_growing_hatchling()
   for step in ["Breed", "Hatch: egg 2", "Release"] { tab.click(step) }
   other = open_tab("/")
   for step in ["Release", "Let it go"] { other.click(step) }
@@ -70,7 +64,7 @@ test "a release takes only the snail that was asked about, even if another is on
 }
 
 test "a tab that missed another's hatchling keeps it, and doesn't reuse its name" {
-  tab = with_hatchling()
+  tab = with_growing_hatchling()
   tab.click("Breed")
   var tank = saved_tank(tab)
   expect tank.hatch(tank.lay_clutch(1, 2, 0)[0]) == 7
@@ -92,7 +86,7 @@ test "a saved tank whose pedigree is false is refused, and the person is told" {
 }
 
 test "a saved snail that names another mother is refused, and what was saved is set aside" {
-  tab = with_hatchling()
+  tab = with_growing_hatchling()
   tab.click("Pause")
   saved = tab.stored(:unsent, "tank") else panic("the tank is saved")
   forged = saved.replace(`"parents":{"mother":0,`, `"parents":{"mother":1,`)
@@ -104,7 +98,7 @@ test "a saved snail that names another mother is refused, and what was saved is 
 }
 
 test "an egg doesn't hatch once another tab has released its mother" {
-  tab = with_hatchling()
+  tab = with_growing_hatchling()
   for step in ["Finish", "Breed from Winkle"] { tab.click(step) }
   var tank = saved_tank(tab)
   tank.release(6)
@@ -123,7 +117,7 @@ test "a snail goes on growing when the browser can't save it" {
 }
 
 test "the snail that takes a released one's place stays on show when another tab hatches" {
-  tab = with_hatchling()
+  tab = with_growing_hatchling()
   for step in ["Release", "Let it go"] { tab.click(step) }
   var tank = saved_tank(tab)
   expect tank.hatch(tank.lay_clutch(1, 2, 0)[0]) == 7

@@ -1,5 +1,5 @@
 import test_tabs { BrowserTab, css, open_blank_tab, open_tab, wait }
-import ./helpers { add_routine, drawn_row, planned_marks, text_of }
+import ./helpers { add_routine, cell_pixels, drawn_row, middle_of, planned_marks, tap_day, text_of }
 
 with test_tabs
 
@@ -31,16 +31,15 @@ fn is_on_screen(tab: BrowserTab, selector: Str) -> Bool {
 test "a phone's first screen has 60 printed rows, some of the forecast, Grow and the care buttons" {
   tab = phone()
   (frame, lip) = (tab.bounding_box(css(".scroller")), tab.bounding_box(css("#unprinted")).y)
-  expect tab.bounding_box(css("#strip")).height == 4.0 * 361.0
-  expect lip - frame.y >= 4.0 * 60.0 and frame.y + frame.height - lip >= 4.0 * 15.0
+  expect tab.bounding_box(css("#strip")).height == cell_pixels * 361.0
+  expect lip - frame.y >= cell_pixels * 60.0 and frame.y + frame.height - lip >= cell_pixels * 15.0
   expect is_on_screen(tab, ".scroller, .line button, .care, .day, .choices, #report")
 }
 
 test "a finger that misses its day can step to it, and see the forecast change" {
   tab = phone()
   strip = tab.bounding_box(css("#strip"))
-  tab.finger_down(css(".sheet"), 100.0, 4.0 * 162.0 + 2.0)
-  tab.finger_up()
+  tap_day(tab, 162)
   for step in ["Earlier day", "Earlier day", "Plan fast"] { tab.tap(step) }
   expect planned_marks(tab) == ["Fast planned for day 160"]
     and drawn_row(tab, 160, :coral) == [0, 24, 55]
@@ -53,8 +52,7 @@ test "a finger can plan a day and undo it on the first screen, which holds still
   tab = phone()
   parts = css("#strip, .scroller, .line button, .care, .day > *, .choices, #report")
   (places, row) = (tab.bounding_boxes(parts), drawn_row(tab, 160, :coral))
-  tab.finger_down(css(".sheet"), 100.0, 4.0 * 160.0 + 2.0)
-  tab.finger_up()
+  tap_day(tab, 160)
   tab.tap("Plan fast")
   expect drawn_row(tab, 160, :coral) == [0, 24, 55]
   tab.tap("Undo")
@@ -72,8 +70,9 @@ test "a narrower phone still has Undo and Clear plan in the day's row" {
 test "a finger that scrolls the shell chooses no day" {
   tab = phone()
   strip = tab.bounding_box(css("#strip"))
-  tab.finger_down(css(".sheet"), 100.0, 4.0 * 162.0)
-  tab.finger_move(css(".sheet"), 100.0, 4.0 * 130.0)
+  (from, to) = (middle_of(162), middle_of(130))
+  tab.finger_down(css(".sheet"), from.0, from.1)
+  tab.finger_move(css(".sheet"), to.0, to.1)
   tab.finger_up()
   expect tab.bounding_box(css("#strip")).y < strip.y and tab.value("Day") == ""
 }

@@ -1,5 +1,7 @@
 import test_tabs { BrowserTab, css, open_tab, wait }
-import ./helpers { add_routine, click_cell, plan_day, planned_marks, saved_tank, text_of }
+import ./helpers {
+  add_routine, click_day, plan_day, planned_marks, point_at_day, saved_tank, tap_day, text_of,
+}
 
 with test_tabs
 
@@ -33,10 +35,8 @@ test "a save with room for one more change of plan takes it, and then says why i
 
 test "a day is chosen by pointer, keys or number, and can be set back to grazing" {
   tab = open_tab("/")
-  tab.point_at(css(".sheet"), 100.0, 4.0 * 160.0 + 2.0)
-  tab.pointer_down()
-  tab.pointer_up()
-  tab.point_at(css(".sheet"), 100.0, 4.0 * 170.0 + 2.0)
+  click_day(tab, 160)
+  point_at_day(tab, 170)
   tab.click("Plan fast")
   expect text_of(tab, "#report, .choices [aria-pressed=true]")
     == "Plan fast | Fast planned for day 160."
@@ -118,10 +118,6 @@ test "a care button replaces the plan for the next day alone" {
     == "Forecast: it would be Triangles, repeating every 56 rows, days 215 to 360."
 }
 
-fn point_at_day(tab: BrowserTab, day: Int) {
-  tab.point_at(css(".sheet"), 100.0, 4.0 * F64(day) + 2.0)
-}
-
 test "selecting the Day field's text, and letting go over the shell, keeps the day" {
   tab = open_tab("/")
   tab.type("Day", "200")
@@ -133,8 +129,7 @@ test "selecting the Day field's text, and letting go over the shell, keeps the d
   tab.click("Plan fast")
   expect planned_marks(tab) == ["Fast planned for day 200"]
 
-  tab.finger_down(css(".sheet"), 100.0, 4.0 * 160.0 + 2.0)
-  tab.finger_up()
+  tap_day(tab, 160)
   expect tab.value("Day") == "160"
 }
 
@@ -158,9 +153,7 @@ test "a press chooses a day and pauses the snail only if it begins and ends on t
   tab.pointer_up()
   expect tab.value("Day") == "200" and tab.is_visible("Pause")
 
-  point_at_day(tab, 165)
-  tab.pointer_down()
-  tab.pointer_up()
+  click_day(tab, 165)
   expect tab.value("Day") == "165" and tab.is_visible("Grow")
 }
 
@@ -169,7 +162,7 @@ test "only a left click on an unprinted day pauses the snail" {
   tab = open_tab("/")
   tab.type("Pace", "Slow")
   tab.click("Grow")
-  click_cell(tab, 140, 25)
+  click_day(tab, 140)
   wait(600ms)
   expect text_of(tab, "#age, #report") == "Day 151 of 360 | Day 140 is printed."
 
@@ -178,7 +171,7 @@ test "only a left click on an unprinted day pauses the snail" {
   wait(500ms)
   expect tab.value("Day") == "140" and text_of(tab, "#age") == "Day 152 of 360"
 
-  click_cell(tab, 170, 25)
+  click_day(tab, 170)
   wait(1s)
   expect text_of(tab, "#age, #report") == "Day 152 of 360 | Grazing planned for day 170."
   expect tab.is_visible("Grow")

@@ -1,10 +1,10 @@
 import test_tabs { BrowserTab, css, open_tab }
-import ./helpers { click_cell, text_of }
+import ./helpers { click_day, point_at_day, text_of }
 
 with test_tabs
 
 fn ask_about(tab: BrowserTab, day: Int, cell: Int) -> Text {
-  tab.point_at(css(".sheet"), F64(4 * cell - 2), F64(4 * day + 2))
+  point_at_day(tab, day, cell: cell)
   text_of(tab, "#reason")
 }
 
@@ -64,7 +64,7 @@ test "the keys stop at the last day" {
 
 test "the keys go round the lip, from its first cell to its last and back" {
   tab = open_tab("/")
-  click_cell(tab, 140, 1)
+  click_day(tab, 140, cell: 1)
   tab.press_in(css(".scroller"), "left")
   expect text_of(tab, "#reason") == "Day 140, cell 72: off-off-off gives off, from a wild mother."
   tab.press("right")
@@ -73,7 +73,7 @@ test "the keys go round the lip, from its first cell to its last and back" {
 
 test "the keys go on from a typed day, and stop at day 0" {
   tab = open_tab("/")
-  click_cell(tab, 140, 1)
+  click_day(tab, 140, cell: 1)
   tab.type("Day", "1")
   for _ in 0..2 {
     tab.press_in(css(".scroller"), "up")

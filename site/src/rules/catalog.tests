@@ -1,19 +1,14 @@
-import ./diary { Routine }
-import ./helpers { diary_after, each_multiple }
-import ./genome { Genome }
-import ./row { Cell, Rule }
-import ./wild
+import ./diary { Routine, all_grazing }
+import ./helpers { diary_after, each_multiple, snail_of_table }
+import ./row { Cell }
 
 // Table 204 copies each row, so only care changes it.
 fn verdict_on_stripes(routine: Routine) -> Text {
-  var snail = copy wild.snails()[0]
-  snail.egg.genome = Genome(Rule.numbered(204), Rule.numbered(204), [:mother; 8])
-  snail.diary = diary_after(routine, 360)
-  listing_of(snail).verdict
+  listing_of(snail_of_table(204, [36], diary_after(routine, 360))).verdict
 }
 
 test "a repeat ends on the day before it's disturbed, and can begin on that day" {
-  expect verdict_on_stripes(Routine {}) == "Repeats every row, days 0 to 360"
+  expect verdict_on_stripes(all_grazing) == "Repeats every row, days 0 to 360"
   expect verdict_on_stripes(each_multiple(:chill, 360)) == "Repeats every row, days 0 to 359"
   expect verdict_on_stripes(each_multiple(:feast, 90)) == "Repeats every row, days 90 to 360"
 }
@@ -24,12 +19,7 @@ test "a routine can make a repeat of its own, since each chill undoes the last" 
 }
 
 fn grazer(table_number: u8, speckles: List<Cell>) -> (Family, Text) {
-  var snail = copy wild.snails()[0]
-  rule = Rule.numbered(table_number)
-  snail.egg.genome = Genome(rule, rule, [:mother; 8])
-  snail.egg.speckles = speckles
-  snail.diary = diary_after(Routine {}, 360)
-  listing = listing_of(snail)
+  listing = listing_of(snail_of_table(table_number, speckles, diary_after(all_grazing, 360)))
   (listing.family, listing.verdict)
 }
 

@@ -1,24 +1,18 @@
 import ./care { Care }
 import ./diary { Diary }
-import ./genome { Genome }
-import ./looks { Looks }
-import ./snail { Snail }
+import ./helpers { snail_of_table }
 
-const inky = Looks { pigment: :ink, ground: :cream, form: :moon }
+// The egg and the shell of a snail that has had just this care.
+fn cared_for(table_number: u8, speckles: List<Cell>, cares: [Care]) -> (Egg, Shell) {
+  var diary = Diary()
+  for care in cares { diary.add(care) }
+  snail = snail_of_table(table_number, speckles, diary)
+  (snail.egg, snail.shell())
+}
 
 test "a cell names the care of its own day, and says whether that overruled the table" {
-  var diary = Diary()
-  diary.add(:chill)
-  diary.add(:fast)
-
   // Table 204 copies the row above.
-  egg = Egg {
-    genome: Genome(Rule.numbered(204), Rule.numbered(0), [:mother; 8]),
-    looks: inky,
-    speckles: [4, 5, 6],
-  }
-
-  shell = (Snail { id: 0, egg, diary }).shell()
+  (egg, shell) = cared_for(204, [4, 5, 6], [:chill, :fast])
   expect describe_cell(egg, shell, Place { day: 1, cell: 4 })
     == "Day 1, cell 5: off-on-on gives on, from a wild mother. But the chill turned it off."
   expect describe_cell(egg, shell, Place { day: 2, cell: 5 })
@@ -36,11 +30,7 @@ test "every cell of a disturbed row names that care, and ends with the state tha
   cares: Cares,
   cell: Cell,
 ) {
-  var diary = Diary()
-  for care in cares { diary.add(care) }
-  rule = Rule.numbered(table_number)
-  egg = Egg { genome: Genome(rule, rule, [:mother; 8]), looks: inky, speckles }
-  shell = (Snail { id: 0, egg, diary }).shell()
+  (egg, shell) = cared_for(table_number, speckles, cares)
   for past, care in cares {
     text = describe_cell(egg, shell, Place { day: past + 1, cell }) else panic("it was printed")
     named = Care.all.filter(other => text.contains(other.name))
@@ -52,11 +42,7 @@ test "every cell of a disturbed row names that care, and ends with the state tha
 }
 
 test "a feast or a fast that leaves the row as grazing would is said to change nothing" {
-  var diary = Diary()
-  for care in [Care.fast, Care.feast, Care.feast, Care.fast] { diary.add(care) }
-  copies = Rule.numbered(204)
-  egg = Egg { genome: Genome(copies, copies, [:mother; 8]), looks: inky, speckles: [4] }
-  shell = (Snail { id: 0, egg, diary }).shell()
+  (egg, shell) = cared_for(204, [4], [:fast, :feast, :feast, :fast])
   expect [1, 2, 3, 4].map(day => describe_care(shell, day, false)) == [
     "Fast on day 1 changed nothing",
     "Feast on day 2",
