@@ -8,7 +8,7 @@ import ./rules/tank { Tank }
 
 with test_tabs
 
-type Deed = chill | grow | finish | hatch | release | plan | routine | clear
+type Deed = chill | grow | finish | hatch | release | plan | routine | clear | undo
 
 // The wild snails, with Winkle and Nerita at day 0, each with a feast planned for day 200.
 fn two_hatchlings() -> Tank {
@@ -29,6 +29,11 @@ fn window_showing(name: Str) -> BrowserTab {
   tab
 }
 
+// Undo needs a change of this window's to take back, so this plans a fast in place of the feast.
+fn get_ready(tab: BrowserTab, deed: Deed) {
+  if deed == :undo { plan_day(tab, "fast", "200") }
+}
+
 // Growing is left running, and its first day comes within the wait.
 fn ask_for(tab: BrowserTab, deed: Deed) {
   steps: List<Text> = match deed {
@@ -38,6 +43,7 @@ fn ask_for(tab: BrowserTab, deed: Deed) {
     :hatch => ["Breed", "Hatch: egg 1"]
     :release => ["Release", "Let it go"]
     :clear => ["Clear plan", "Clear it"]
+    :undo => ["Undo"]
     :plan | :routine => []
   }
 
@@ -59,7 +65,7 @@ fn after(before: [(Int, Int)], deed: Deed, id: Int, new_id: Int) -> List<(Int, I
     :finish => before.map(((it, age)) => (it, if it == id { 360 } else { age }))
     :hatch => before + [(new_id, 0)]
     :release => before.filter(((it, _)) => it != id)
-    :plan | :routine | :clear => before
+    :plan | :routine | :clear | :undo => before
   }
 }
 
@@ -74,24 +80,38 @@ table day_200_after(deed: Deed) -> Care? {
   else     => :feast
 }
 
-// Has the first window do something, and then holds back its save, which this returns. Until that's
-// stored again, the tank looks as it would to a window that the news hasn't reached.
-fn do_with_late_news(first: BrowserTab, deed: Deed) -> Text {
-  ask_for(first, deed)
-  if deed == :grow { first.click("Pause") }
-  news = json.encode(saved_tank(first))
-  first.store(:unsent, "tank", json.encode(two_hatchlings()))
+// Has a window do something, and then holds back its save, which this returns. Until that's stored
+// again, the tank looks as it would to a window that the news hasn't reached.
+fn hold_back(tab: BrowserTab, deed: fn()) -> Text {
+  before = json.encode(saved_tank(tab))
+  deed()
+  news = json.encode(saved_tank(tab))
+  tab.store(:unsent, "tank", before)
   news
 }
 
+// What one window does, and then what the other does. Every deed has a turn in each place.
+const turns: List<(Deed, Deed)> = [
+  (:chill, :finish), (:grow, :hatch), (:finish, :release), (:hatch, :plan), (:release, :routine),
+  (:plan, :clear), (:routine, :chill), (:clear, :grow), (:routine, :undo), (:undo, :plan),
+]
+
+expect Deed.all.all(deed => turns.any(turn => turn.0 == deed) and turns.any(turn => turn.1 == deed))
+
 test "whatever two windows do, neither saves over the other while the news is on its way" {
   set_time_limit(120s)
-  turn = each(0..Deed.all.size)
-  (earlier, later) = (Deed.all[turn], Deed.all[(turn + 2) % Deed.all.size])
+  (earlier, later) = turns[each(0..turns.size)]
   (first, second) = (window_showing("Winkle"), window_showing("Nerita"))
-  news = do_with_late_news(first, earlier)
+  get_ready(first, earlier)
+  get_ready(second, later)
+  before = saved_tank(second)
+  news = hold_back(first, () => {
+    ask_for(first, earlier)
+    if earlier == :grow { first.click("Pause") }
+  })
+
   ask_for(second, later)
-  expect saved_tank(second) == two_hatchlings()
+  expect saved_tank(second) == before
 
   second.store(:unsent, "tank", news)
   wait(100ms)
@@ -104,7 +124,7 @@ test "a window that waits in vain says so, and does nothing, then or later" {
   set_time_limit(120s)
   refusal = "Another window is still saving your snails, so that wasn't done. Please try again."
   (first, second) = (window_showing("Winkle"), window_showing("Nerita"))
-  news = do_with_late_news(first, :chill)
+  news = hold_back(first, () => ask_for(first, :chill))
   ask_for(second, each(Deed.grow, Deed.hatch, Deed.plan))
   expect not second.is_visible(refusal)
   wait(3s)
@@ -118,7 +138,7 @@ test "a window that waits in vain says so, and does nothing, then or later" {
 test "presses that wait are done in order, to the snail that was on show, and Pause drops a day" {
   set_time_limit(120s)
   (first, second) = (window_showing("Winkle"), window_showing("Nerita"))
-  news = do_with_late_news(first, :chill)
+  news = hold_back(first, () => ask_for(first, :chill))
   ask_for(second, :grow)
   for step in ["Pause", "Fast", "Feast", "Finish", "Pip"] {
     second.click(step)
@@ -157,30 +177,22 @@ test "a chill for Pip keeps a hatchling that this window hasn't heard of" {
 
 test "each deed changes only its own snail, in the tank as it was last saved" {
   set_time_limit(120s)
-  deed = each(0..Deed.all.size)
+  deed = Deed.all[each(0..Deed.all.size)]
   tab = window_showing("Winkle")
+  get_ready(tab, deed)
 
   // Unheard by this window, another gives both hatchlings a day, finishes Pip and hatches a third.
-  var last_saved = two_hatchlings()
+  var last_saved = saved_tank(tab)
   for id in [6, 7] { last_saved.care_for(id, :feast) }
   last_saved.follow(5, 360)
   expect last_saved.hatch(last_saved.lay_clutch(0, 3, 0)[0]) == 8
   tab.store(:unsent, "tank", json.encode(last_saved), is_heard: false)
 
-  ask_for(tab, Deed.all[deed])
+  ask_for(tab, deed)
   tank = saved_tank(tab)
-  expect ages(tank) == after(ages(last_saved), Deed.all[deed], 6, new_id: 9)
-  expect day_200(tank, 6) == day_200_after(Deed.all[deed])
+  expect ages(tank) == after(ages(last_saved), deed, 6, new_id: 9)
+  expect day_200(tank, 6) == day_200_after(deed)
   expect last_saved.snails.all(snail => snail.id == 6 or tank.get(snail.id) == snail)
-}
-
-// Has a window do something to the tank as it now is, and returns its save, which is held back.
-fn hold_back(tab: BrowserTab, deed: fn()) -> Text {
-  before = json.encode(saved_tank(tab))
-  deed()
-  news = json.encode(saved_tank(tab))
-  tab.store(:unsent, "tank", before)
-  news
 }
 
 // The first window does something to Pip, and the second plans a chill before the news arrives.
@@ -212,19 +224,21 @@ test "two windows' plans are both kept, and a day that the other has printed is 
   expect text_of(second, "#tally span") == "1 feast | 3 fasts | 1 chill"
 }
 
-test "planning for a snail that another window has released is refused in words" {
+test "planning or undoing for a snail that another window has released is refused in words" {
+  deed = each(Deed.plan, Deed.undo)
   tab = window_showing("Winkle")
-  var tank = two_hatchlings()
+  get_ready(tab, deed)
+  var tank = saved_tank(tab)
   tank.release(6)
   tab.store(:unsent, "tank", json.encode(tank), is_heard: false)
-  plan_day(tab, "fast", "200")
+  ask_for(tab, deed)
   expect tab.is_visible("That snail has left the tank.") and saved_tank(tab) == tank
 }
 
 test "a plan that's refused after the person has left the tank's screen is still refused in words" {
   set_time_limit(120s)
   (first, second) = (window_showing("Winkle"), window_showing("Winkle"))
-  news = do_with_late_news(first, :chill)
+  news = hold_back(first, () => ask_for(first, :chill))
   plan_day(second, "fast", "1")
   second.click("Breed")
   second.store(:unsent, "tank", news)
@@ -249,36 +263,6 @@ test "Undo waits for another window's save, and keeps what that window planned" 
   for tab in [first, second] {
     expect planned_marks(tab) == ["Chill planned for day 210", "Chill planned for day 215"]
   }
-}
-
-test "another window waits for the news of an undo, and doesn't save over it" {
-  set_time_limit(120s)
-  (first, second) = (open_tab("/"), open_tab("/"))
-  plan_day(first, "fast", "200")
-  tank = saved_tank(first)
-  news = hold_back(first, () => first.click("Undo"))
-  plan_day(second, "chill", "210")
-  wait(200ms)
-  expect saved_tank(second) == tank
-
-  second.store(:unsent, "tank", news)
-  wait(100ms)
-  expect planned_marks(first) == ["Chill planned for day 210"]
-}
-
-test "Undo changes only its own snail, in the tank as it was last saved" {
-  set_time_limit(120s)
-  tab = window_showing("Winkle")
-  plan_day(tab, "fast", "200")
-  var last_saved = saved_tank(tab)
-  for id in [6, 7] { last_saved.care_for(id, :feast) }
-  expect last_saved.hatch(last_saved.lay_clutch(0, 3, 0)[0]) == 8
-  tab.store(:unsent, "tank", json.encode(last_saved), is_heard: false)
-
-  tab.click("Undo")
-  tank = saved_tank(tab)
-  expect ages(tank) == ages(last_saved) and day_200(tank, 6) == :feast
-  expect last_saved.snails.all(snail => snail.id == 6 or tank.get(snail.id) == snail)
 }
 
 test "presses of Undo that wait each take back the latest change, even one that was waiting too" {
@@ -310,14 +294,4 @@ test "a plan that waits in vain isn't a change, and an undo that does can be tri
   expect planned_marks(second) == ["Fast planned for day 200"]
   second.click("Undo")
   expect planned_marks(second).is_empty() and second.is_disabled("Undo")
-}
-
-test "undoing for a snail that another window has released is refused in words" {
-  tab = window_showing("Winkle")
-  plan_day(tab, "fast", "200")
-  var tank = saved_tank(tab)
-  tank.release(6)
-  tab.store(:unsent, "tank", json.encode(tank), is_heard: false)
-  tab.click("Undo")
-  expect tab.is_visible("That snail has left the tank.") and saved_tank(tab) == tank
 }
