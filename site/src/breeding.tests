@@ -1,3 +1,4 @@
+// Choosing parents, and the eggs that they lay.
 import random
 import test_tabs { BrowserTab, css, open_tab, wait }
 import ./helpers { drawn_row, grazed, saved_tank, text_of }

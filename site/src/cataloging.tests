@@ -1,3 +1,4 @@
+// The catalog, and the family and repeat that a finished shell is given.
 import json
 import test_tabs { css, open_tab, wait }
 import ./helpers { add_routine, drawn_row, text_of }

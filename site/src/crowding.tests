@@ -1,3 +1,4 @@
+// A tank with many snails.
 import json
 import random
 import test_tabs { css, open_tab, wait }

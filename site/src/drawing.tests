@@ -1,3 +1,4 @@
+// Each picture and mark belongs to the right snail and row.
 import test_tabs { BrowserTab, becomes_true, css, open_tab }
 import ./helpers { cell_pixels }
 

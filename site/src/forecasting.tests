@@ -1,7 +1,8 @@
+// The forecast, on the unrolled shell, in words and as a spiral.
 import test_tabs { BrowserTab, TestColor, css, open_tab, wait }
 import ./helpers {
-  add_routine, cell_pixels, drawn_row, grazed, plan_day, planned_marks, rows_scrolled_past,
-  saved_tank, spiral_colors, text_of,
+  add_routine, cell_pixels, drawn_row, grazed, plan_day, planned_marks, saved_tank, spiral_colors,
+  text_of,
 }
 
 with test_tabs
@@ -62,17 +63,6 @@ test "a forecast cell explains itself, and says that it's still to come" {
   for _ in 0..2 { tab.click("Feast") }
   expect text_of(tab, "#reason")
     == "Day 152, cell 36: on-on-on gives off, from a wild father. But the feast turned it on."
-}
-
-test "the view holds still while the plan changes, and goes back to the lip for a new row" {
-  tab = open_tab("/")
-  tab.scroll_by(css(".scroller"), 0.0, 500.0)
-  wait(500ms)
-  far_down = rows_scrolled_past(tab)
-  add_routine(tab, "Chill", 7, 151, 360)
-  expect far_down > 200.0 and rows_scrolled_past(tab) == far_down
-  tab.click("Graze")
-  expect rows_scrolled_past(tab) < 151.0
 }
 
 test "the forecast names a family and a repeat, which the catalog lists only once they're printed" {

@@ -1,3 +1,4 @@
+// How a hatchling starts its life.
 import test_tabs { BrowserTab, css, open_tab, wait }
 import ./helpers { add_routine, plan_day, planned_marks, saved_tank, text_of, with_hatchling }
 

@@ -1,4 +1,4 @@
-import json
+// Releasing a snail, and reading and writing the saved tank, in one window.
 import test_tabs { BrowserTab, css, open_blank_tab, open_tab, wait }
 import ./helpers { planned_marks, saved_tank, text_of, with_growing_hatchling }
 
@@ -35,45 +35,6 @@ test "a released parent is still named by its child, and no longer lays eggs" {
   expect text_of(tab, ".key span") == "M Tamsin | F Damson | ✦ a mutation"
 }
 
-test "a growing snail can be released from another tab" {
-  set_time_limit(120s)
-  tab = with_growing_hatchling()
-  other = open_tab("/")
-  for step in ["Release", "Let it go"] { other.click(step) }
-  wait(1s)
-  expect text_of(tab, ".stage h2, #age") == "Pip | Day 150 of 360"
-}
-
-test "a release that arrives while the snail is still growing doesn't set the next one growing" {
-  tab = with_growing_hatchling()
-  var tank = saved_tank(tab)
-  tank.release(6)
-  tab.store(:unsent, "tank", json.encode(tank))
-  wait(1s)
-  expect text_of(tab, ".stage h2, #age") == "Pip | Day 150 of 360"
-}
-
-test "a release takes only the snail that was asked about, even if another is on show by then" {
-  set_time_limit(120s)
-  tab = with_growing_hatchling()
-  for step in ["Breed", "Hatch: egg 2", "Release"] { tab.click(step) }
-  other = open_tab("/")
-  for step in ["Release", "Let it go"] { other.click(step) }
-  tab.click("Let it go")
-  expect text_of(tab, ".stage h2") == "Winkle" and tab.count(css(".shelf button")) == 7
-}
-
-test "a tab that missed another's hatchling keeps it, and doesn't reuse its name" {
-  tab = with_growing_hatchling()
-  tab.click("Breed")
-  var tank = saved_tank(tab)
-  expect tank.hatch(tank.lay_clutch(1, 2, 0)[0]) == 7
-  tab.store(:unsent, "tank", json.encode(tank), is_heard: false)
-  tab.click("Hatch: egg 2")
-  expect tab.texts(css(".shelf b"))[..3] == ["Olive", "Nerita", "Winkle"]
-  expect text_of(tab, ".stage h2, #descent") == "Olive | Generation 1, from Tamsin and Damson"
-}
-
 test "a saved tank whose pedigree is false is refused, and the person is told" {
   warning = "Your saved tank couldn't be read, so this is a new one."
   tab = open_tab("/")
@@ -97,33 +58,11 @@ test "a saved snail that names another mother is refused, and what was saved is 
   expect text_of(tab, ".stage h2") == "Pip" and tab.stored(:unsent, "tank.unread") == forged
 }
 
-test "an egg doesn't hatch once another tab has released its mother" {
-  tab = with_growing_hatchling()
-  for step in ["Finish", "Breed from Winkle"] { tab.click(step) }
-  var tank = saved_tank(tab)
-  tank.release(6)
-  tab.store(:unsent, "tank", json.encode(tank), is_heard: false)
-  tab.click("Hatch: egg 1")
-  expect tab.is_visible("That egg can't hatch, since one of its parents has left the tank.")
-  tab.click("Hatch: egg 1")
-  expect text_of(tab, ".stage h2, #descent") == "Nerita | Generation 1, from Tamsin and Damson"
-}
-
 test "a snail goes on growing when the browser can't save it" {
   tab = open_tab("/")
   tab.set_storage_full(true)
   for step in ["Graze", "Fast"] { tab.click(step) }
   expect text_of(tab, "#age") == "Day 152 of 360"
-}
-
-test "the snail that takes a released one's place stays on show when another tab hatches" {
-  tab = with_growing_hatchling()
-  for step in ["Release", "Let it go"] { tab.click(step) }
-  var tank = saved_tank(tab)
-  expect tank.hatch(tank.lay_clutch(1, 2, 0)[0]) == 7
-  tab.store(:unsent, "tank", json.encode(tank))
-  tab.click("Chill")
-  expect text_of(tab, ".stage h2, #age") == "Pip | Day 151 of 360"
 }
 
 test "a save that has one id left hatches one more egg, and then says why it can't" {

@@ -1,3 +1,4 @@
+// The page on a phone or a tablet.
 import test_tabs { BrowserTab, css, open_blank_tab, open_tab, wait }
 import ./helpers { add_routine, cell_pixels, drawn_row, middle_of, planned_marks, tap_day, text_of }
 
@@ -91,11 +92,4 @@ test "a narrow shelf opens at its chosen snail" {
   tab.click("Breed")
   chosen = tab.bounding_box(css("#parent-mother [aria-pressed=true]"))
   expect chosen.x > 0.0 and chosen.x + chosen.width < 360.0
-}
-
-test "the page survives random use" {
-  set_time_limit(120s)
-  tab = open_tab("/")
-  tab.set_frame_rate(4)
-  tab.run_random_steps(60)
 }

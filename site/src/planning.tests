@@ -1,3 +1,4 @@
+// Choosing a day, and planning days and routines.
 import test_tabs { BrowserTab, css, open_tab, wait }
 import ./helpers {
   add_routine, click_day, plan_day, planned_marks, point_at_day, saved_tank, tap_day, text_of,

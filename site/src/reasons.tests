@@ -1,3 +1,4 @@
+// Reaching a cell, and the words that say why it's on or off.
 import test_tabs { BrowserTab, css, open_tab }
 import ./helpers { click_day, point_at_day, text_of }
 

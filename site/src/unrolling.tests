@@ -1,3 +1,4 @@
+// Wallpaper, and its download.
 import test_tabs { BrowserTab, css, open_tab, wait }
 import ./helpers { has_pigment }
 import ./rules/looks { Pigment }

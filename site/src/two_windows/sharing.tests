@@ -1,10 +1,12 @@
 // Two windows share one saved tank, and a browser can be slow to tell one what the other has saved.
 import json
 import test_tabs { BrowserTab, css, open_tab, wait }
-import ./helpers { add_routine, plan_day, planned_marks, saved_tank, text_of }
-import ./rules/care { Care }
-import ./rules/diary { Routine }
-import ./rules/tank { Tank }
+import ../helpers {
+  add_routine, plan_day, planned_marks, saved_tank, text_of, with_growing_hatchling,
+}
+import ../rules/care { Care }
+import ../rules/diary { Routine }
+import ../rules/tank { Tank }
 
 with test_tabs
 
@@ -173,6 +175,17 @@ test "a chill for Pip keeps a hatchling that this window hasn't heard of" {
   tab.click("Chill")
   expect text_of(tab, ".stage h2, #age") == "Pip | Day 151 of 360"
   expect saved_tank(tab).snails.map(snail => snail.name())[5..] == ["Pip", "Winkle", "Nerita"]
+}
+
+test "a window that missed another's hatchling keeps it, and doesn't reuse its name" {
+  tab = with_growing_hatchling()
+  tab.click("Breed")
+  var tank = saved_tank(tab)
+  expect tank.hatch(tank.lay_clutch(1, 2, 0)[0]) == 7
+  tab.store(:unsent, "tank", json.encode(tank), is_heard: false)
+  tab.click("Hatch: egg 2")
+  expect tab.texts(css(".shelf b"))[..3] == ["Olive", "Nerita", "Winkle"]
+  expect text_of(tab, ".stage h2, #descent") == "Olive | Generation 1, from Tamsin and Damson"
 }
 
 test "each deed changes only its own snail, in the tank as it was last saved" {
