@@ -44,7 +44,7 @@ class LostWork(unittest.TestCase):
         for _ in range(30):
             first.click("Grow", pause=0.1 + random.random() / 25)
             second.click("Chill", pause=0.1, hold=random.choice([0, 0.02, 0.08]))
-            first.wait_for_button("Grow")
+            first.wait_until("button('Grow')", seconds=10)
         time.sleep(1)
 
         days, chills = first.recorded_numbers(), second.recorded_numbers()
@@ -78,9 +78,9 @@ class LostWork(unittest.TestCase):
             first, second = Window(browser, self.address), Window(browser, self.address)
             for window, care in [(first, "Chill"), (second, "Feast")]:
                 window.record("#age")
-                window.run(f"""const button = document.querySelector('[aria-label={care}]')
+                window.run(f"""const care = button('{care}')
                     for (let press = 0; press < 40; press++) {{
-                      setTimeout(() => button.click(), 1000 - Date.now() % 1000 + 200 * press)
+                      setTimeout(() => care.click(), 1000 - Date.now() % 1000 + 200 * press)
                     }}""")
             time.sleep(5)
             third = Window(browser, self.address)
@@ -94,12 +94,11 @@ class LostWork(unittest.TestCase):
         with Browser(self.profile) as browser:
             first, second = Window(browser, self.address), Window(browser, self.address)
             for window, care, start in [(first, "chill", 200), (second, "fast", 300)]:
-                window.run(f"""const field = document.querySelector('#day')
+                window.run(f"""
                     for (let press = 0; press < 30; press++) {{
                       setTimeout(() => {{
-                        field.value = {start} + press
-                        field.dispatchEvent(new Event('input', {{ bubbles: true }}))
-                        document.querySelector('.choices .care-{care}').click()
+                        type('#day', {start} + press)
+                        button('Plan {care}').click()
                       }}, 1000 - Date.now() % 1000 + 200 * press)
                     }}""")
             time.sleep(10)
@@ -114,13 +113,10 @@ class LostWork(unittest.TestCase):
             first, second = Window(browser, self.address), Window(browser, self.address)
             for window, care, start in [(first, "chill", 200), (second, "fast", 300)]:
                 # Each round plans three days and undoes two, without waiting for any to be saved.
-                window.run(f"""const field = document.querySelector('#day')
-                    const undo = [...document.querySelectorAll('button')]
-                      .find(it => it.textContent == 'Undo')
+                window.run(f"""const undo = button('Undo')
                     const plan = day => {{
-                      field.value = day
-                      field.dispatchEvent(new Event('input', {{ bubbles: true }}))
-                      document.querySelector('.choices .care-{care}').click()
+                      type('#day', day)
+                      button('Plan {care}').click()
                     }}
                     plan({start} + 50)
                     for (let round = 0; round < 10; round++) {{
@@ -193,7 +189,7 @@ class LostWork(unittest.TestCase):
                 self.assertEqual(window.texts("[data-kind=error]"), [])
                 for _ in ["before a reload", "after it"]:
                     self.assertEqual(len(window.texts(".shelf button")), 8)
-                    window.run("document.querySelector('.shelf [aria-label=Pip]').click()")
+                    window.press("Pip")
                     time.sleep(1)
                     self.assertEqual(window.texts("#age"), [f"{day} of 360"])
                     self.assertEqual(window.texts("#tally span"), tally)
@@ -224,12 +220,8 @@ def at_first_sight(label, presses):
           const field = document.querySelector('#day')
           if (!field || window.snailsAtFirst || performance.navigation.type != 0) return
           window.snailsAtFirst = document.querySelectorAll('.shelf button').length
-          field.value = 160
-          field.dispatchEvent(new Event('input', {{ bubbles: true }}))
-          if ({int(presses)}) {{
-            [...document.querySelectorAll('button')]
-              .find(it => (it.ariaLabel ?? it.textContent) == '{label}').click()
-          }}
+          type('#day', 160)
+          if ({int(presses)}) button('{label}').click()
         }}).observe(document, {{ subtree: true, childList: true }})"""
 
 

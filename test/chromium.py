@@ -11,6 +11,17 @@ import subprocess
 import threading
 import time
 
+# Every window has these, so that a script can use the page's controls with no pointer or focus.
+CONTROLS = """
+  window.button = label => [...document.querySelectorAll('button')]
+    .find(it => (it.ariaLabel ?? it.textContent) == label)
+  window.type = (selector, text, event = 'input') => {
+    const field = document.querySelector(selector)
+    field.value = text
+    field.dispatchEvent(new Event(event, { bubbles: true }))
+  };
+"""
+
 # With this script, the first database that the page opens doesn't answer until `answer` is called.
 HELD_DATABASE = """
   const open = IDBFactory.prototype.open
@@ -42,6 +53,14 @@ def serve(site):
             yield f"http://127.0.0.1:{server.server_port}/"
         finally:
             server.shutdown()
+
+
+def wait_for(look, wanted, what, seconds):
+    """Looks again and again until it sees what's wanted, and fails if that takes too long."""
+    deadline = time.monotonic() + seconds
+    while (seen := look()) != wanted:
+        assert time.monotonic() < deadline, f"waited in vain for {what}: {seen}, and not {wanted}"
+        time.sleep(0.005)
 
 
 def block_storage(profile):
@@ -109,7 +128,7 @@ class Window:
         session = browser.call("Target.attachToTarget", flatten=True, **target)["sessionId"]
         self.call = functools.partial(browser.call, session=session)
         self.call("Page.enable")
-        self.call("Page.addScriptToEvaluateOnNewDocument", source=script)
+        self.call("Page.addScriptToEvaluateOnNewDocument", source=CONTROLS + script)
         self.call("Emulation.setCPUThrottlingRate", rate=slowdown)
         self.call("Page.navigate", url=address)
         self.wait_until("document.querySelector('#age')")
@@ -120,19 +139,20 @@ class Window:
         assert "exceptionDetails" not in answer, answer
         return answer["result"].get("value")
 
-    def wait_until(self, condition):
-        deadline = time.monotonic() + 30
-        while not self.run(f"!!({condition})"):
-            assert time.monotonic() < deadline, f"waited in vain for {condition}"
-            time.sleep(0.005)
+    def wait_until(self, condition, seconds=30):
+        wait_for(lambda: self.run(f"!!({condition})"), True, condition, seconds)
 
     def texts(self, selector):
         return self.run(f"[...document.querySelectorAll('{selector}')].map(it => it.textContent)")
 
+    def press(self, label):
+        """Presses a button from a script, as soon as it's there."""
+        self.wait_until(f"button('{label}')")
+        self.run(f"button('{label}').click()")
+
     def click(self, label, pause=0.6, hold=0.08):
-        box = self.run(f"""[...document.querySelectorAll('button')]
-            .find(it => (it.ariaLabel ?? it.textContent) == '{label}')
-            .getBoundingClientRect().toJSON()""")
+        """Presses a button with the mouse."""
+        box = self.run(f"button('{label}').getBoundingClientRect().toJSON()")
         place = {"x": box["x"] + 9, "y": box["y"] + 9, "button": "left", "clickCount": 1}
         self.call("Input.dispatchMouseEvent", type="mousePressed", **place)
         time.sleep(hold)
@@ -144,12 +164,6 @@ class Window:
         self.call("Page.reload")
         self.wait_until("!window.isOld && document.querySelector('#age')")
         time.sleep(pause)
-
-    def wait_for_button(self, label):
-        deadline = time.monotonic() + 10
-        while label not in self.texts("button"):
-            assert time.monotonic() < deadline, f"there's no {label} button"
-            time.sleep(0.02)
 
     def record(self, selector):
         """Keeps each text that the element shows from now on, in the page's `shown`."""
@@ -163,6 +177,4 @@ class Window:
         return [int(re.search(r"\d+", text)[0]) for text in self.run("shown")]
 
     def set_pace(self, pace):
-        self.run(f"""var pace = document.querySelector('[aria-label=Pace]')
-            pace.value = '{pace}'
-            pace.dispatchEvent(new Event('change', {{ bubbles: true }}))""")
+        self.run(f"type('[aria-label=Pace]', '{pace}', 'change')")

@@ -11,16 +11,7 @@ import tempfile
 import time
 import unittest
 
-from chromium import HELD_DATABASE, Browser, Window, serve
-
-SCRIPT = """
-  window.button = label => [...document.querySelectorAll('button')]
-    .find(it => (it.ariaLabel ?? it.textContent) == label)
-  window.type = (selector, text) => {
-    document.querySelector(selector).value = text
-    document.querySelector(selector).dispatchEvent(new Event('input', { bubbles: true }))
-  }
-"""
+from chromium import HELD_DATABASE, Browser, Window, serve, wait_for
 
 # Having read its database, the page is too busy to hear of anything for a second and a half.
 BUSY_AFTER_READING = """
@@ -43,11 +34,6 @@ LAST_SAVED = {"Olive": "Day 0", "Nerita": "Day 1", "Pip": "Grown", "marks": [CHI
 REFUSAL = "Your saved snails haven't loaded yet, so that wasn't done."
 
 
-def press(window, label):
-    window.wait_until(f"button('{label}')")
-    window.run(f"button('{label}').click()")
-
-
 def tank_in(window):
     tank = window.run("""Object.fromEntries([...document.querySelectorAll('.tank .shelf button')]
         .slice(0, -5).map(it => [it.ariaLabel, it.querySelector('small + small').textContent]))""")
@@ -66,20 +52,20 @@ class AfterACrash(unittest.TestCase):
         storage = f"{cls.crashed}/Default/Local Storage"
 
         with Browser(cls.crashed) as browser:
-            window = Window(browser, cls.address, SCRIPT, pause=0)
+            window = Window(browser, cls.address, pause=0)
             for label in ["Breed", "Hatch: egg 1", "Winkle", "Breed", "Hatch: egg 2", "Nerita"]:
-                press(window, label)
+                window.press(label)
             cls.expect_saved(window, OLDER)
             browser.quit()
         shutil.copytree(storage, f"{cls.folder}/older")
 
         with Browser(cls.crashed) as browser:
-            window = Window(browser, cls.address, SCRIPT, pause=0.5)
+            window = Window(browser, cls.address, pause=0.5)
             window.run("type('#day', 200)")
             for label in ["Plan fast", "Chill", "Pip", "Finish", "Winkle", "Release", "Let it go"]:
-                press(window, label)
+                window.press(label)
             for label in ["Breed", "Hatch: egg 1", "Olive"]:
-                press(window, label)
+                window.press(label)
             time.sleep(1)
             cls.expect_saved(window, LAST_SAVED)
             browser.quit()
@@ -88,11 +74,13 @@ class AfterACrash(unittest.TestCase):
 
     @staticmethod
     def expect_shown(window, tank):
-        deadline = time.monotonic() + 10
-        while (shown := tank_in(window)) != tank:
-            assert time.monotonic() < deadline, f"the page shows {shown}, and not {tank}"
-            window.run("button('Nerita')?.click()")
-            time.sleep(0.02)
+        def look():
+            shown = tank_in(window)
+            if shown != tank:  # The marks are Nerita's, and another snail may be on show.
+                window.run("button('Nerita')?.click()")
+            return shown
+
+        wait_for(look, tank, "the tank", seconds=10)
 
     @classmethod
     def expect_saved(cls, window, tank):
@@ -108,7 +96,7 @@ class AfterACrash(unittest.TestCase):
             yield browser
 
     def early_window(self, browser, script=""):
-        window = Window(browser, self.address, SCRIPT + HELD_DATABASE + script, pause=0)
+        window = Window(browser, self.address, HELD_DATABASE + script, pause=0)
         window.wait_until("window.answer")
         self.assertEqual(tank_in(window), OLDER)
         return window
@@ -116,7 +104,7 @@ class AfterACrash(unittest.TestCase):
     def press_early(self, window, labels):
         window.run("type('#day', 160); type('details input', 360)")
         for label in labels:
-            press(window, label)
+            window.press(label)
         window.run("setTimeout(answer, 200)")
 
     def expect_error(self, window, words):
@@ -143,12 +131,12 @@ class AfterACrash(unittest.TestCase):
     def test_growing_starts_from_the_last_saved_day(self):
         with self.reopened() as browser:
             window = self.early_window(browser)
-            press(window, "Grow")
+            window.press("Grow")
             time.sleep(0.5)
             self.assertEqual(tank_in(window), OLDER)
             window.run("answer()")
             window.wait_until("/Day [3-9]/.test(document.querySelector('#age').textContent)")
-            press(window, "Finish")
+            window.press("Finish")
             grown = {"Nerita": "Grown", "marks": [CHILL, "Fast on day 200"]}
             self.expect_saved(window, LAST_SAVED | grown)
 
@@ -159,7 +147,7 @@ class AfterACrash(unittest.TestCase):
         ]:
             with self.subTest(labels), self.reopened() as browser:
                 window = self.early_window(browser)
-                press(window, labels[0])
+                window.press(labels[0])
                 window.wait_until(f"button('{labels[0]}').ariaPressed == 'true'")
                 self.press_early(window, labels[1:])
                 self.expect_error(window, words)
@@ -168,7 +156,7 @@ class AfterACrash(unittest.TestCase):
     def test_a_press_that_waits_in_vain_says_so_and_does_nothing_then_or_later(self):
         with self.reopened() as browser:
             window = self.early_window(browser)
-            press(window, "Feast")
+            window.press("Feast")
             self.expect_error(window, REFUSAL)
             window.run("answer()")
             self.expect_saved(window, LAST_SAVED)

@@ -5,7 +5,7 @@ import tempfile
 import time
 import unittest
 
-from chromium import Browser, Window, block_storage, serve
+from chromium import Browser, Window, block_storage, serve, wait_for
 
 
 # Without a screen, Chromium lets every window keep the focus, so its moves have to be acted out.
@@ -36,15 +36,12 @@ class TurningAway(unittest.TestCase):
         """Presses Grow with no pointer or focus, as a screen reader may, and sees a day pass."""
         window.set_pace("slow")
         (age,) = window.texts("#age")
-        window.run("document.querySelector('[aria-label=Care] .primary').click()")
+        window.press("Grow")
         window.wait_until(f"document.querySelector('#age').textContent != '{age}'")
         self.assertTrue(is_growing(window))
 
     def expect_paused(self, window):
-        deadline = time.monotonic() + 3
-        while is_growing(window):
-            self.assertLess(time.monotonic(), deadline, "the snail is still growing")
-            time.sleep(0.02)
+        wait_for(lambda: is_growing(window), False, "growing to stop", seconds=3)
 
     def test_every_way_of_turning_to_another_window_pauses_the_snail(self):
         with Browser(self.profile) as browser:
@@ -92,7 +89,7 @@ class TurningAway(unittest.TestCase):
             self.grow(window)
             self.assertIn("tab_in_use", window.run("Object.keys(localStorage)"))
 
-            # Six snails have hatched, none has gone, they've had 1950 days, and no plan has changed.
+            # Six snails have hatched and had 1950 days, with no release and no change of plan.
             window.run("navigator.locks.query().then(locks => window.held = locks.held)")
             window.wait_until("window.held")
             self.assertIn("tank 6 0 1950 0", window.run("held.map(lock => lock.name)"))
