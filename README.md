@@ -41,7 +41,7 @@ The proofs cover what each action does to the tank that it's given. They don't c
 - **The forecast.** It begins with the printed rows, keeps rule 4, and names the repeat that the catalog would. A day's care is found to change nothing just when its row is what grazing would print, which is never so for a chill.
 - **Actions.** No action alters an egg or a printed row, and any that's added to the tank has to prove the same. Care, growing, planning and Undo touch no other snail. Care gives just the next day and leaves the later ones as they were planned, and growing gives just the planned days. Hatching adds one snail, with an id that no other has had and a plan that's all grazing. A release takes only its own snail, and never a wild one.
 - **Plans.** A routine plans its care on just its own unprinted days, and counts them rightly. A day or a routine is accepted just when its numbers are in range and in order.
-- **Undo.** Undoing a change alters just the days that rule 6 says, and counts them rightly. Done straight away, it restores every day's care and every cell of the forecast. Each snail's list keeps its changes in order, and leaves out any that altered no day.
+- **Undo.** Undoing a change alters just the days that rule 6 says, and counts them rightly. A change that's undone straight away leaves every day's care, and the forecast, as it was. Each snail's list keeps its changes in order, and leaves out any that altered no day.
 - **Flat pictures.** A repeat's motif, tiled, gives the rows that were printed on the repeat's days. Each pixel of an unrolled shell or a wallpaper has the color of its own cell, however the wallpaper is sized, slid or mirrored.
 - **Refusals.** The tank accepts any change of plan, or Undo, for a snail that's still there, though the page may refuse it by rule 9. The tank has room for 2^56 of those, and as many snails. The check on a saved tank passes every tank that the page can make.
 - **Panics.** There's none in choosing a pair, laying eggs, care, growing, hatching, a release, planning or Undo. The other proofs don't rule one out.
